@@ -1,0 +1,23 @@
+import ./gauging { Move }
+import ./meter { CountSeconds, Height }
+import ./river { River }
+
+// A symmetrical river with a steady current, which is 60 cm deep and runs at 0.6 m/s in the middle.
+pub const canal = River {
+  near_edge: 100,
+  far_edge: 900,
+  tape_length: 1000,
+  pool_depth: 60.0,
+  pool_speed: 600.0,
+}
+
+// Stretches the tape, and then sounds and counts at each of the marks.
+pub fn crossing(marks: [Int], heights: [Height], seconds: CountSeconds) -> List<Move> {
+  var moves: List<Move> = [:stretch_tape]
+  for at in marks {
+    moves.push(:sound(at))
+    for height in heights { moves.push(:count(at, height, seconds)) }
+  }
+
+  moves
+}

@@ -1,0 +1,125 @@
+// One visit to a river: what the trainee may do, and what each thing costs her in time and counts.
+import ./meter { Count, CountSeconds, Height }
+import ./notebook { Notebook }
+import ./reach { Reach }
+import ./river { River }
+import ./station { Station }
+import ./tally { Tally }
+
+// The tape has a mark every ten centimeters, and a station has to be on one.
+pub const mark_spacing = 10
+const wading_centimeters_per_second = 20
+const sounding_seconds = 15
+const meter_setting_seconds = 15
+
+pub type Phase = arriving | wading | finished
+
+pub type Move =
+  | stretch_tape
+  | sound(at: Int)
+  | count(at: Int, height: Height, seconds: CountSeconds)
+  | finish
+
+pub table Refusal | message: Str {
+  wrong_phase     | "That can't be done now."
+  not_a_station   | "A station has to be on one of the tape's marks, between the water's edges."
+  already_sounded | "This station has been sounded."
+  not_sounded     | "Sound the depth first, so that the meter can be set."
+  too_shallow     | "It's too shallow here for the cups to turn at that height."
+  no_counts_left  | "You've used all of your counts. Finish, and see how you did."
+  too_late        | "The river would be too high to wade before that was done."
+}
+
+pub type Gauging {
+  pub readonly reach: Reach,
+  pub readonly river: River,
+  pub readonly notebook: Notebook,
+  pub readonly phase: Phase = :arriving,
+  pub readonly clock: Int = 0,
+  pub readonly counts_left: Int,
+  standing_at: Int,
+}
+  claim 0 <= @counts_left <= @reach.counts
+  claim 0 <= @clock <= @reach.closing_seconds()
+  claim @notebook.near_edge == @river.near_edge and @notebook.far_edge == @river.far_edge
+
+pub fn Gauging.new(reach: Reach, river: River) -> Gauging {
+  notebook = Notebook(river.near_edge, river.far_edge)
+  Gauging { reach, river, notebook, counts_left: reach.counts, standing_at: river.near_edge }
+}
+
+pub fn Gauging.tally(self) -> Tally { @notebook.tally(@reach.permitted_percent) }
+
+pub fn Gauging.rise(self) -> F64 { @reach.rise(@clock) }
+
+// How many seconds a move takes, including the wade from the last place that she worked.
+pub fn Gauging.duration(self, move: Move) -> Int {
+  match move {
+    :sound(at) => @wading_seconds(at) + sounding_seconds
+    :count(at, _, seconds) => @wading_seconds(at) + meter_setting_seconds + seconds
+    :stretch_tape | :finish => 0
+  }
+}
+
+fn Gauging.wading_seconds(self, to: Int) -> Int {
+  (to - @standing_at).abs().ceil_div(wading_centimeters_per_second)
+}
+
+pub fn Gauging.refusal(self, move: Move) -> Refusal? {
+  needed_phase: Phase = if move == :stretch_tape { :arriving } else { :wading }
+  if @phase != needed_phase { return :wrong_phase }
+
+  if move is :sound(at) {
+    if not @notebook.is_in_water(at) or at % mark_spacing != 0 { return :not_a_station }
+    if @notebook.station(at) is not none { return :already_sounded }
+  }
+
+  if move is :count(at, height, _) {
+    if @counts_left == 0 { return :no_counts_left }
+    station = @notebook.station(at) else return :not_sounded
+    if station.depth < height.least_depth { return :too_shallow }
+  }
+
+  if @clock + @duration(move) > @reach.closing_seconds() { :too_late } else { none }
+}
+
+pub fn Gauging.play(edit self, move: Move) {
+  spec is_allowed = old @refusal(move) is none
+  claim if not is_allowed { identical(self, old self) }
+  claim @counts_left
+    == old @counts_left - if is_allowed and move is :count(_, _, _) { 1 } else { 0 }
+
+  // Nobody can improve her notebook once she has seen the answer.
+  claim if old @phase == :finished { identical(self, old self) }
+
+  if @refusal(move) is not none { return }
+
+  ends = @clock + @duration(move)
+  match move {
+    :stretch_tape => @phase = :wading
+    :finish => @phase = :finished
+    :sound(at) => {
+      @notebook.add(Station { at, depth: @river.sound(at, rise: @reach.rise(ends)), sounded: ends })
+      @standing_at = at
+    }
+    :count(at, height, seconds) => {
+      @notebook.record(at, height, @next_count(at, height, seconds))
+      @counts_left -= 1
+      @standing_at = at
+    }
+  }
+
+  @clock = ends
+}
+
+// What the meter will read, if this count is the next move.
+pub fn Gauging.next_count(self, at: Int, height: Height, seconds: CountSeconds) -> Count {
+  started = @clock + @duration(:count(at, height, seconds)) - seconds
+  @river.count(at, height, started, seconds, rise: @reach.rise(started))
+}
+
+pub fn replay(reach: Reach, river: River, moves: [Move]) -> Gauging {
+  var gauging = Gauging(reach, river)
+  for move in moves { gauging.play(move) }
+  gauging
+}

@@ -1,0 +1,52 @@
+import ./fixtures { canal, crossing }
+
+test "a station costs the wade, the sounding, setting the meter and the count" {
+  gauging = replay(:run, canal, crossing([500], [:middle], 40))
+  expect gauging.clock == 20 + 15 + 15 + 40 and gauging.counts_left == 13
+
+  // It makes 80 turns in 40 s, which is 0.6 m/s, through a strip of 4 m by 0.6 m.
+  expect gauging.notebook.stations[0].middle?.turns == 80
+  expect gauging.tally().total == 1440
+}
+
+test "nothing is measured before the tape is up, or after the debrief" {
+  expect replay(:run, canal, []).refusal(:sound(500)) == :wrong_phase
+  expect replay(:run, canal, [:stretch_tape, :finish]).refusal(:sound(500)) == :wrong_phase
+}
+
+test "a station is on a mark in the water" {
+  expect replay(:run, canal, [:stretch_tape]).refusal(:sound(each(50, 100, 505, 900)))
+    == :not_a_station
+}
+
+test "a station is sounded once, before it's counted" {
+  gauging = replay(:run, canal, [:stretch_tape, :sound(500)])
+  expect gauging.refusal(:sound(500)) == :already_sounded
+  expect gauging.refusal(:count(510, :middle, 40)) == :not_sounded
+}
+
+test "shallow water only takes the meter at 0.6" {
+  gauging = replay(:run, canal, [:stretch_tape, :sound(110), :sound(130)])
+  expect gauging.notebook.stations.map(station => station.depth) == [10, 18]
+  expect gauging.refusal(:count(110, :middle, 40)) == :too_shallow
+  expect gauging.refusal(:count(130, :middle, 40)) is none
+  expect gauging.refusal(:count(130, each(Height.upper, Height.lower), 40)) == :too_shallow
+}
+
+test "recounts use up the counts too" {
+  gauging = replay(:run, canal, crossing(List.filled(14, 500), [:middle], 10))
+  expect gauging.refusal(:count(500, :middle, 10)) == :no_counts_left
+}
+
+test "she can't start what the river won't let her finish" {
+  // The storm closes the river at 1,320 s, and this takes 35 + 16 * 75 = 1,235 s.
+  var gauging = replay(:storm, canal, crossing(List.filled(16, 500), [:middle], 60))
+  gauging.play(:count(500, :middle, 15))
+  expect gauging.refusal(:count(500, :middle, 40)) is none
+  expect gauging.refusal(:count(500, :middle, 41)) == :too_late
+}
+
+test "any saved moves can be replayed" (moves: List<Move>) {
+  gauging = replay(:run, canal, [Move.stretch_tape] + moves)
+  expect gauging.tally().lines.sum(line => line.strip.width()) == 800
+}
