@@ -28,7 +28,7 @@ pub fn Notebook.station(self, at: Int) -> Station? {
 }
 
 pub fn Notebook.add(edit self, station: Station) {
-  require @is_in_water(station.at) and @stations.all(other => other.at != station.at)
+  proved require @is_in_water(station.at) and @stations.all(other => other.at != station.at)
 
   place = @stations.find_where(other => other.at > station.at) else @stations.size
   @stations.insert(place, station)

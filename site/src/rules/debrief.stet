@@ -1,0 +1,145 @@
+// Explains the difference between the notebook's total and the true flow.
+//
+// Each strip is worked out several times over. It begins with perfect readings, and lets in one of
+// the real limitations at a time. The change at each step is the error that's due to that cause.
+import ./gauging { Gauging }
+import ./meter { Height }
+import ./river { River, nearest }
+import ./station { Station, mean_speed }
+import ./strips { Strip, Vertical }
+import ./tally { Line }
+import ./truth { Truth, Water, flow_between, parts_make_the_whole }
+
+pub table Cause | label: Str {
+  spacing       | "Wide spacing"
+  eddies        | "Eddies"
+  counts        | "Short counts"
+  height        | "Meter height"
+  rising        | "Rising river"
+}
+
+// One strip's flow as it was booked and as it really was, with the error that each cause added.
+pub type Account {
+  pub readonly strip: Strip,
+  pub readonly booked: Int,
+  pub readonly truth: Water,
+  spacing: Int,
+  eddies: Int,
+  counts: Int,
+  height: Int,
+  rising: Int,
+}
+  claim @booked == @truth.flow + @spacing + @eddies + @counts + @height + @rising
+
+pub fn Account.error(self, cause: Cause) -> Int {
+  match cause {
+    :spacing => @spacing
+    :eddies => @eddies
+    :counts => @counts
+    :height => @height
+    :rising => @rising
+  }
+}
+
+pub data Debrief { accounts: List<Account>, truth: Water, reported: Int, flagged: Int }
+
+pub fn Debrief.error(self, cause: Cause) -> Int { @accounts.sum(account => account.error(cause)) }
+
+pub fn Debrief.miss(self) -> Int { @reported - @truth.flow }
+
+pub fn Debrief.new(gauging: Gauging) -> Debrief {
+  // The five causes account for the whole miss, to the liter.
+  claim explained(result.accounts) == result.reported - result.truth.flow
+
+  (near_edge, far_edge) = (gauging.river.near_edge, gauging.river.far_edge)
+  tally = gauging.tally()
+  truth = Truth(gauging.river)
+  accounts = tally.lines.map(line => account_for(gauging, line, truth))
+  proof causes_add_up(accounts)
+  proof parts_make_the_whole(truth, tally.lines.map(line => line.strip), near_edge, far_edge)
+  Debrief {
+    accounts,
+    truth: truth.between(near_edge, far_edge),
+    reported: tally.total,
+    flagged: tally.flagged(),
+  }
+}
+
+spec fn explained(accounts: [Account]) -> Int {
+  accounts.sum(account => account.error(:spacing))
+    + accounts.sum(account => account.error(:eddies))
+    + accounts.sum(account => account.error(:counts))
+    + accounts.sum(account => account.error(:height))
+    + accounts.sum(account => account.error(:rising))
+}
+
+proof fn causes_add_up(accounts: [Account]) {
+  claim explained(accounts)
+    == accounts.sum(account => account.booked) - accounts.sum(account => account.truth.flow)
+
+  if accounts.size > 0 { causes_add_up(accounts[1..]) }
+}
+
+fn account_for(gauging: Gauging, line: Line, truth: Truth) -> Account {
+  claim result.booked == line.flow
+  claim result.truth.flow == flow_between(truth, line.strip.from, line.strip.to)
+
+  (river, strip, at) = (gauging.river, line.strip, line.strip.vertical.at)
+  water = truth.between(strip.from, strip.to)
+  exact = Vertical { at, depth: river.sound(at), speed: nearest(river.mean_speed(F64(at))) }
+
+  // An edge of the water has a strip but no station, and reads as a dry one.
+  station = gauging.notebook.station(at) else Station { at, depth: 0 }
+  perfect = flow_with(strip, exact)
+  at_her_heights = flow_with(strip, reread(river, station, _ => 0.0))
+  at_her_times = flow_with(strip, reread(river, station, time => gauging.reach.rise(time)))
+
+  // The eddies take the blame wherever the water really runs upstream, and the spacing elsewhere.
+  eddies = Strip { from: 0, to: water.eddy_width, vertical: exact }.flow() + water.upstream
+  Account {
+    strip,
+    booked: line.flow,
+    truth: water,
+    spacing: perfect - water.flow - eddies,
+    eddies,
+    height: at_her_heights - perfect,
+    rising: at_her_times - at_her_heights,
+    counts: line.flow - at_her_times,
+  }
+}
+
+fn flow_with(strip: Strip, vertical: Vertical) -> Int { Strip { ..strip, vertical }.flow() }
+
+// What the station would have read if each of its counts had gone on until the pulses canceled.
+fn reread(river: River, station: Station, rise_at: fn(Int) -> F64) -> Vertical {
+  speeds = Height.all.map(height => station.count(height).map(count => {
+    nearest(river.speed(F64(station.at), height.fraction_down, rise: rise_at(count.started)))
+  }))
+
+  Vertical {
+    at: station.at,
+    depth: river.sound(station.at, rise: rise_at(station.sounded)),
+    speed: mean_speed(speeds[0], speeds[1], speeds[2]),
+  }
+}
+
+// Each goal earns a star. The last can't be won by large errors that happen to cancel each other.
+pub table Goal | label: Str {
+  close        | "Within 5% of the true flow"
+  unflagged    | "No strip over its share"
+  careful      | "No cause of error over 2%"
+}
+
+pub fn Debrief.meets(self, goal: Goal) -> Bool {
+  match goal {
+    :close => 100 * @miss().abs() <= 5 * @truth.flow
+    :unflagged => @flagged == 0 and @reported != 0
+    :careful => Cause.all.all(cause => 100 * @error(cause).abs() <= 2 * @truth.flow)
+  }
+}
+
+pub fn Debrief.stars(self) -> Int { Goal.all.count(goal => @meets(goal)) }
+
+pub fn Debrief.largest_cause(self) -> Cause {
+  Cause.all.max_by(cause => @error(cause).abs()) else panic("there are five causes")
+}

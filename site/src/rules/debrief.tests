@@ -1,0 +1,58 @@
+import ./channels { RiverNumber }
+import ./fixtures { canal, crossing }
+import ./gauging { Move, replay }
+import ./reach { Reach }
+import ./river { Patch, Wave }
+
+const even_marks = [140, 200, 260, 320, 380, 440, 500, 560, 620, 680, 740, 800, 860]
+
+fn errors(debrief: Debrief) -> List<Int> { Cause.all.map(cause => debrief.error(cause)) }
+
+test "the canal's true flow is what calculus gives" {
+  // It's 8 m by 0.6 m by 0.6 m/s, times the mean of sin^0.88, which is 0.6614.
+  expect Debrief(replay(:run, canal, [])).truth.flow == 1905
+}
+
+test "one station in midstream is an error of spacing" {
+  debrief = Debrief(replay(:run, canal, crossing([500], [:middle], 40)))
+  expect errors(debrief) == [1440 - 1905, 0, 0, 0, 0]
+  expect debrief.stars() == 0 and debrief.largest_cause() == :spacing
+}
+
+test "an empty notebook earns nothing, though it has no flags" {
+  expect Debrief(replay(:run, canal, [])).stars() == 0
+}
+
+test "an even crossing of the canal earns every star" {
+  expect Debrief(replay(:run, canal, crossing(even_marks, [:middle], 40))).stars() == 3
+}
+
+test "a missed eddy costs its own flow, and what was booked in its place" {
+  river = River { ..canal, eddies: [Patch { center: 350.0, radius: 40.0 }] }
+  debrief = Debrief(replay(:run, river, crossing([500], [:middle], 40)))
+
+  // The strip takes the eddy's 0.6 m to be 0.6 m deep and running downstream at 0.6 m/s.
+  expect debrief.truth.eddy_width == 60 and debrief.truth.upstream == 74
+  expect debrief.error(:eddies) == 216 + 74
+}
+
+test "weed is blamed on the height, and two counts mend it" {
+  river = River { ..canal, weeds: [Patch { center: 500.0, radius: 100.0 }] }
+
+  // At 0.6 the speed is 0.6 * 2.18 * 0.4^1.18 = 0.444 m/s.
+  expect Debrief(replay(:run, river, crossing([500], [:middle], 60))).error(:height) == 1066 - 1440
+  expect Debrief(replay(:run, river, crossing([500], [:upper, :lower], 60))).error(:height) == 2
+}
+
+test "a surge during a short count is blamed on the count" {
+  // The count starts at 50 s, and spans the upper half of this pulse, whose mean is 2 / pi.
+  river = River { ..canal, pulses: [Wave { size: 0.314, length: 20.0, phase: 3.14159 }] }
+  debrief = Debrief(replay(:run, river, crossing([500], [:middle], 10)))
+  expect errors(debrief) == [1440 - 1905, 0, 288, 0, 0]
+}
+
+test "a count that's taken late is blamed on the rise" {
+  // The last count starts at 1,175 s, when the river is up 8.375 cm and runs at 0.671 m/s.
+  moves = crossing(List.filled(16, 500), [:middle], 60)
+  expect Debrief(replay(:storm, canal, moves)).error(:rising) == 1610 - 1440
+}
