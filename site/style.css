@@ -31,6 +31,16 @@ main { display: grid; grid-template-columns: minmax(0, 1fr) 21rem; gap: 1rem; al
 .stage { overflow: hidden }
 .stage svg[role=img] { display: block; width: 100%; user-select: none }
 
+.panel { display: grid; gap: .85rem; padding: 1rem }
+.panel h2 { font-size: 1.35rem; line-height: 1.2 }
+.aside { padding-left: .75rem; border-left: 3px solid var(--tape) }
+.flagged { color: var(--flag) }
+
+.limits { display: grid; grid-auto-flow: column; grid-auto-columns: 1fr; gap: .4rem; margin: 0; text-align: center }
+.limits div { display: flex; flex-direction: column-reverse; justify-content: start; padding: .45rem .3rem; border-radius: 8px; background: var(--desk) }
+.limits dd { margin: 0; font-size: 1.35rem; font-weight: 700; line-height: 1.2; font-variant-numeric: tabular-nums }
+.limits dt { font-size: .75rem; font-weight: 400; line-height: 1.2; color: var(--muted-foreground) }
+
 @media (max-width: 60rem) {
   .page { padding-inline: .6rem }
   main { grid-template-columns: minmax(0, 1fr); gap: .6rem }

@@ -1,5 +1,7 @@
 import icons { Icon }
 import ./outing
+import ./panels/briefing { Briefing }
+import ./panels/controls { Controls }
 import ./picture/scene { Scene }
 
 view Page() {
@@ -10,6 +12,7 @@ view Page() {
     </header>
     <main>
       <div class="stage"><Scene/></div>
+      if outing.phase == :arriving { <Briefing/> } else { <Controls/> }
     </main>
   </div>
 }

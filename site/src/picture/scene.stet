@@ -1,14 +1,55 @@
-// The main picture, layer by layer from the back.
+// The main picture, layer by layer from the back, and what the pointer does in it.
 import ../outing
 import ./cutaway { Earth, Murk, MurkGradient }
 import ./frame
 import ./landscape { Landscape }
+import ./sketch { Soundings }
+import ./tape { Tape }
+import ./trainee { Rod, Trainee }
+
+// Until the tape is up, the rod and the reel wait at these places on the near bank.
+const idle_rod_at = 55
+const idle_reel_at = 100.0
 
 pub view Scene() {
-  <svg class="scene" viewBox="0 0 {frame.width} {frame.height}" role="img" aria-label="The river">
+  // The place on the tape that the pointer is over, for as long as it's held down.
+  var held_at: F64? = none
+
+  live river = outing.river
+  live rise = outing.gauging.rise()
+  live is_arriving = outing.phase == :arriving
+  live reel_at = if @is_arriving { @held_at else idle_reel_at } else { F64(@river.tape_length) }
+  live rod_at = if @is_arriving { idle_rod_at } else { outing.rod_at }
+
+  fn hold(event: PointerEvent) {
+    at = frame.tape_at(@river, event.x * frame.width / event.width)
+    @held_at = at.clamp(0.0, F64(@river.tape_length))
+    outing.go_to(at)
+  }
+
+  fn release() {
+    if @is_arriving and @reel_at >= F64(@river.far_edge) { outing.stretch_tape() }
+    @held_at = none
+  }
+
+  <svg
+    class="scene {outing.phase.name}"
+    viewBox="0 0 {frame.width} {frame.height}"
+    role="img"
+    aria-label="The river"
+    on.pointerdown={if event.button == 0 { hold(event) }}
+    on.pointermove={if @held_at is not none { hold(event) }}
+    on.pointerup={release()}
+    on.pointercancel={@held_at = none}
+  >
     <defs><MurkGradient/></defs>
-    <Landscape river={outing.river}/>
-    <Earth river={outing.river}/>
-    <Murk river={outing.river} rise={outing.gauging.rise()}/>
+    <Landscape river={@river}/>
+    <Earth river={@river}/>
+    <Murk river={@river} rise={@rise}/>
+    <Tape river={@river} reel_at={@reel_at} is_loose={@is_arriving}/>
+    <Trainee river={@river} rod_at={@rod_at}/>
+    <Murk river={@river} rise={@rise} opacity={0.6}/>
+    <Soundings river={@river} stations={outing.gauging.notebook.stations}/>
+    <Rod river={@river} at={@rod_at}/>
   </svg>
 }

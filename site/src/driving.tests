@@ -1,0 +1,18 @@
+// Helpers for the page's tests. The page opens on Alder Run No. 1.
+import test_tabs { BrowserTab, css, open_tab, role }
+
+pub fn wading() -> BrowserTab {
+  tab = open_tab("/")
+  tab.click("Stretch the tape")
+  tab
+}
+
+pub fn text_of(tab: BrowserTab, selector: Str) -> Text { tab.texts(css(selector)).join(" | ") }
+
+pub fn number_in(tab: BrowserTab, selector: Str, attribute: Str) -> F64 {
+  text = tab.attribute(css(selector), attribute) else panic("there's no such attribute")
+  text.to_float() else panic("the attribute isn't a number")
+}
+
+// Points at a place in the picture, which is 1,000 units wide.
+pub fn point_at(tab: BrowserTab, x: F64) { tab.point_at(role(:img, "The river"), x, 244.0) }

@@ -1,0 +1,5 @@
+.step { display: grid; gap: .45rem }
+h3 { display: flex; justify-content: space-between; align-items: baseline; font-size: .85rem }
+output { font-size: 1.1rem; font-variant-numeric: tabular-nums }
+.slider { display: flex; align-items: center; gap: .5rem }
+.slider input { flex: 1; min-width: 0 }

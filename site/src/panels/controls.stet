@@ -1,0 +1,66 @@
+// The controls for working at a station.
+import icons { Icon }
+import ../figures { meters, minutes }
+import ../outing
+
+pub view Controls() {
+  <section class="paper panel" aria-label="Field kit">
+    <Limits/>
+    <Place/>
+  </section>
+}
+
+view Limits() {
+  live steady_for = outing.reach.steady_seconds() - outing.gauging.clock
+
+  <dl class="limits">
+    <div><dt>"counts left"</dt><dd id="counts-left">"{outing.gauging.counts_left}"</dd></div>
+    if @steady_for >= 0 {
+      <div><dt>"until it rises"</dt><dd id="time-left">{minutes(@steady_for)}</dd></div>
+    } else {
+      <div class="flagged">
+        <dt>"to get out"</dt>
+        <dd id="time-left">{minutes(outing.reach.closing_seconds() - outing.gauging.clock)}</dd>
+      </div>
+    }
+    <div class.flagged={@steady_for < 0}>
+      <dt>"cm of rise"</dt>
+      <dd id="rise">{outing.gauging.rise().to_fixed(1)}</dd>
+    </div>
+  </dl>
+}
+
+view Place() {
+  <div class="step">
+    <h3>"Station" <output id="rod-at">"{meters(outing.rod_at)} m"</output></h3>
+    <div class="slider">
+      <button class="icon small" aria-label="Back 10 cm" on.click={outing.step(-1)}>
+        <Icon name={icons.chevron_left}/>
+      </button>
+      <input
+        id="place"
+        type="range"
+        aria-label="Place on the tape"
+        aria-valuetext="{meters(outing.rod_at)} m"
+        min={outing.first_mark}
+        max={outing.last_mark}
+        step="10"
+        value={outing.rod_at}
+        on.input={outing.go_to(F64(value))}
+      />
+      <button class="icon small" aria-label="On 10 cm" on.click={outing.step(1)}>
+        <Icon name={icons.chevron_right}/>
+      </button>
+    </div>
+    <button
+      aria-disabled={outing.gauging.refusal(:sound(outing.rod_at)) is not none}
+      on.click={outing.sound()}
+    >
+      if outing.station is some(station) {
+        "{meters(station.depth)} m deep"
+      } else {
+        "Sound the depth"
+      }
+    </button>
+  </div>
+}

@@ -1,0 +1,57 @@
+import test_tabs { css, open_tab, role }
+import ../driving { number_in, point_at, text_of, wading }
+
+with test_tabs
+
+// The tape is 10.7 m long, and runs from 45 to 955 in the picture. The water is from 1.0 to 9.8 m.
+
+test "dragging the reel to the far bank stretches the tape" {
+  tab = open_tab("/")
+  point_at(tab, 96.0)
+  tab.pointer_down()
+  point_at(tab, 500.0)
+  expect text_of(tab, ".meter-tag") == "1 | 2 | 3 | 4 | 5"
+  point_at(tab, 930.0)
+  tab.pointer_up()
+  expect tab.count(css(".meter-tag")) == 10 and text_of(tab, "#rod-at") == "1.60 m"
+}
+
+test "a reel that's dropped in the water comes back" {
+  tab = open_tab("/")
+  point_at(tab, 96.0)
+  tab.pointer_down()
+  point_at(tab, 800.0)
+  tab.pointer_up()
+  expect tab.count(css(".meter-tag")) == 0 and tab.is_visible("Stretch the tape")
+}
+
+test "a touch that the browser takes over doesn't stretch the tape" {
+  tab = open_tab("/")
+  river = role(:img, "The river")
+  tab.finger_down(river, 60.0, 100.0)
+  tab.finger_move(river, 950.0, 100.0)
+  expect tab.count(css(".meter-tag")) == 10
+  tab.cancel_touch()
+  expect tab.count(css(".meter-tag")) == 0 and tab.is_visible("Stretch the tape")
+}
+
+test "she goes to the mark nearest a click, and doesn't follow a pointer that's only passing" {
+  tab = wading()
+  point_at(tab, 468.0)
+  tab.pointer_down()
+  tab.pointer_up()
+  point_at(tab, 700.0)
+  expect text_of(tab, "#rod-at") == "5.00 m" and text_of(tab, "#time-left") == "18:00"
+  point_at(tab, 990.0)
+  tab.pointer_down()
+  expect text_of(tab, "#rod-at") == "9.70 m"
+}
+
+test "a sounding is drawn at its place and depth, and is only charged once" {
+  tab = wading()
+  tab.type("Place on the tape", "500")
+  tab.double_click("Sound the depth")
+  expect tab.is_visible("0.78 m deep") and text_of(tab, "#time-left") == "17:25"
+  expect number_in(tab, ".sounding", "cx").round() == 470.0
+  expect number_in(tab, ".sounding", "cy").round() == 458.0
+}

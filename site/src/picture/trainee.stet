@@ -1,0 +1,38 @@
+// The trainee and her wading rod. Each is drawn with its foot at the origin, and glides into place.
+import ../rules/river { River }
+import ./frame { bank_top, depth_y, mark_x, tape_at }
+
+const arm_length = 52.0
+
+fn ground_y(river: River, x: F64) -> F64 {
+  depth = river.depth(tape_at(river, x))
+  if depth > 0.0 { depth_y(depth) } else { bank_top - 3.0 }
+}
+
+pub view Trainee(river: River, rod_at: Int) {
+  live x = mark_x(river, rod_at) - arm_length
+
+  <g class="gliding" style.transform="translate({@x}px, {ground_y(river, @x)}px)">
+    <path class="far-leg" d="M -8 -122 L -10 -66 L -17 -10 h 12"/>
+    <path class="hair" d="M -10 -240 Q -34 -238 -29 -196 Q -16 -206 -12 -222 Z"/>
+    <path class="jacket" d="M -17 -194 Q -2 -216 15 -196 L 20 -150 H -21 Z"/>
+    <path class="waders" d="M -21 -168 H 19 L 20 -112 H -22 Z"/>
+    <path class="near-leg" d="M 5 -120 L 15 -66 L 12 -10 h 13"/>
+    <path class="strap" d="M -12 -168 L -4 -204 L 12 -168 M -21 -134 H 19"/>
+    <circle class="skin" cx="2" cy="-222" r="16"/>
+    <path class="hair" d="M -14 -234 H 6 Q -2 -226 -8 -210 Q -18 -218 -14 -234"/>
+    <path class="face" d="M 11 -224 v 2 M 8 -214 q 3 2 6 0"/>
+    <path class="hat" d="M -24 -229 L -14 -236 Q -12 -251 2 -251 T 17 -237 L 28 -231 Z"/>
+    <path class="sleeve" d="M 0 -192 L 18 -164 L 42 -176"/>
+    <circle class="skin" cx="50" cy="-180" r="7"/>
+  </g>
+}
+
+pub view Rod(river: River, at: Int) {
+  live x = mark_x(river, at)
+
+  <g class="gliding" style.transform="translate({@x}px, {ground_y(river, @x)}px)">
+    <path class="rod" d="M 0 0 V -255 M -8 -1 H 8"/>
+    <path class="rod-bands" d="M 0 0 V -255"/>
+  </g>
+}
