@@ -1,8 +1,9 @@
 // Helpers for the page's tests. The page opens on Alder Run No. 1.
-import test_tabs { BrowserTab, css, open_tab, role }
+import test_tabs { BrowserTab, css, open_tab, role, wait }
 
 pub fn wading() -> BrowserTab {
   tab = open_tab("/")
+  tab.set_frame_rate(10)
   tab.click("Stretch the tape")
   tab
 }
@@ -16,3 +17,9 @@ pub fn number_in(tab: BrowserTab, selector: Str, attribute: Str) -> F64 {
 
 // Points at a place in the picture, which is 1,000 units wide.
 pub fn point_at(tab: BrowserTab, x: F64) { tab.point_at(role(:img, "The river"), x, 244.0) }
+
+pub fn count_at(tab: BrowserTab, at: Int) {
+  tab.type("Place on the tape", "{at}")
+  tab.click(css("#count"))
+  wait(3s)
+}

@@ -1,8 +1,15 @@
 // The page's state. It keeps only which river this is and the moves so far, and derives the rest.
 import ./rules/channels { RiverNumber, generate }
-import ./rules/gauging { Move, mark_spacing, replay }
+import ./rules/gauging { Move, Refusal, mark_spacing, replay }
+import ./rules/meter { Count, CountSeconds, Height }
 import ./rules/reach { Reach }
 import ./rules/river { nearest }
+
+// A count plays this many times faster than life.
+const time_lapse = 25.0
+
+// A count that's being watched. It goes in the notebook when its progress reaches one.
+pub data Counting { move: Move, count: Count, progress: F64 = 0.0 }
 
 pub var reach = Reach.run
 pub var number: RiverNumber = 1
@@ -10,6 +17,9 @@ var moves: List<Move> = []
 
 // Where the trainee was last sent, which may be past the water's edge.
 var wanted_at = 0
+pub var height = Height.middle
+pub var seconds: CountSeconds = 40
+pub var counting: Counting? = none
 
 pub live river = generate(@reach, @number)
 pub live gauging = replay(@reach, @river, @moves)
@@ -19,6 +29,15 @@ pub live first_mark = @river.near_edge + mark_spacing
 pub live last_mark = @river.far_edge - mark_spacing
 pub live rod_at = @wanted_at.clamp(@first_mark, @last_mark)
 pub live station = @gauging.notebook.station(@rod_at)
+pub live booked_count = if @station is some(station) { station.count(@height) } else { none }
+
+live count_move = Move.count(@rod_at, @height, @seconds)
+
+// Counting at a new station sounds it first, so a missing sounding doesn't stand in the way.
+pub live count_refusal: Refusal? = match @gauging.refusal(@count_move) {
+  some(:not_sounded) => @gauging.refusal(:sound(@rod_at))
+  other => other
+}
 
 fn play(move: Move) {
   if @gauging.refusal(move) is none { @moves.push(move) }
@@ -31,9 +50,48 @@ pub fn stretch_tape() {
 
 // Choosing a place is free. The wade is charged once she does some work there.
 pub fn go_to(at: F64) {
+  end_count()
   if @phase == :wading { @wanted_at = mark_spacing * nearest(at / F64(mark_spacing)) }
 }
 
 pub fn step(marks: Int) { go_to(F64(@rod_at + marks * mark_spacing)) }
 
 pub fn sound() { play(:sound(@rod_at)) }
+
+pub fn set_height(chosen: Height) {
+  end_count()
+  @height = chosen
+}
+
+pub fn set_seconds(chosen: CountSeconds) { @seconds = chosen }
+
+pub fn start_count() {
+  if @counting is not none or @count_refusal is not none { return }
+
+  // The sounding may show that it's too shallow, or leave too little time.
+  sound()
+  if @gauging.refusal(@count_move) is not none { return }
+  @counting = Counting { move: @count_move, count: @gauging.next_count(@rod_at, @height, @seconds) }
+}
+
+// Moving on during a count skips the rest of the show, and books the whole count.
+fn end_count() {
+  if @counting.take() is some(ended) { play(ended.move) }
+}
+
+task watch_count {
+  run while @counting is not none
+
+  var last_frame = await Window.next_frame()
+  loop {
+    now = await Window.next_frame()
+    advance_count((now - last_frame) / 1000.0 * time_lapse)
+    last_frame = now
+  }
+}
+
+fn advance_count(elapsed: F64) {
+  current = @counting else return
+  progress = current.progress + elapsed / F64(current.count.seconds)
+  if progress < 1.0 { @counting = Counting { ..current, progress } } else { end_count() }
+}

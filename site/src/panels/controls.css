@@ -3,3 +3,5 @@ h3 { display: flex; justify-content: space-between; align-items: baseline; font-
 output { font-size: 1.1rem; font-variant-numeric: tabular-nums }
 .slider { display: flex; align-items: center; gap: .5rem }
 .slider input { flex: 1; min-width: 0 }
+.sounded { opacity: 1; background: none; border: 1px dashed var(--rule); font-weight: 700 }
+#guidance { min-height: 3lh }

@@ -2,11 +2,14 @@
 import icons { Icon }
 import ../figures { meters, minutes }
 import ../outing
+import ./meter_controls { MeterControls }
 
 pub view Controls() {
   <section class="paper panel" aria-label="Field kit">
     <Limits/>
     <Place/>
+    <MeterControls/>
+    <p id="guidance" class="aside" role="status">{outing.count_refusal?.message else ""}</p>
   </section>
 }
 
@@ -53,6 +56,7 @@ view Place() {
       </button>
     </div>
     <button
+      class.sounded={outing.station is not none}
       aria-disabled={outing.gauging.refusal(:sound(outing.rod_at)) is not none}
       on.click={outing.sound()}
     >

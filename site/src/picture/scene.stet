@@ -5,7 +5,7 @@ import ./frame
 import ./landscape { Landscape }
 import ./sketch { Soundings }
 import ./tape { Tape }
-import ./trainee { Rod, Trainee }
+import ./trainee { Meter, Rod, Trainee }
 
 // Until the tape is up, the rod and the reel wait at these places on the near bank.
 const idle_rod_at = 55
@@ -51,5 +51,14 @@ pub view Scene() {
     <Murk river={@river} rise={@rise} opacity={0.6}/>
     <Soundings river={@river} stations={outing.gauging.notebook.stations}/>
     <Rod river={@river} at={@rod_at}/>
+    if outing.phase == :wading {
+      <Meter
+        river={@river}
+        at={@rod_at}
+        height={outing.height}
+        rise={@rise}
+        is_turning={outing.counting is not none}
+      />
+    }
   </svg>
 }

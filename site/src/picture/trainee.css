@@ -15,4 +15,14 @@
 .rod { stroke: #eef2f1; stroke-width: 4 }
 .rod-bands { stroke: #c03a2b; stroke-width: 4; stroke-dasharray: 19 }
 
-@media (prefers-reduced-motion: reduce) { .gliding { transition: none } }
+.yoke { fill: none; stroke: #eef2f1; stroke-width: 2 }
+.fin { fill: var(--tape) }
+.cups { fill: #fff; stroke: #17454f }
+.turning { animation: turn .14s linear infinite alternate }
+
+@keyframes turn { to { transform: scaleX(-1) } }
+
+@media (prefers-reduced-motion: reduce) {
+  .gliding { transition: none }
+  .turning { animation: none }
+}

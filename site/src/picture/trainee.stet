@@ -1,4 +1,5 @@
-// The trainee and her wading rod. Each is drawn with its foot at the origin, and glides into place.
+// The trainee, her wading rod and its meter. Each is drawn at the origin, and glides into place.
+import ../rules/meter { Height }
 import ../rules/river { River }
 import ./frame { bank_top, depth_y, mark_x, tape_at }
 
@@ -34,5 +35,21 @@ pub view Rod(river: River, at: Int) {
   <g class="gliding" style.transform="translate({@x}px, {ground_y(river, @x)}px)">
     <path class="rod" d="M 0 0 V -255 M -8 -1 H 8"/>
     <path class="rod-bands" d="M 0 0 V -255"/>
+  </g>
+}
+
+pub view Meter(river: River, at: Int, height: Height, rise: F64, is_turning: Bool) {
+  live y = depth_y(river.depth(F64(at), rise: rise) * height.fraction_down - rise)
+
+  <g class="gliding" style.transform="translate({mark_x(river, at)}px, {@y}px)">
+    <path class="yoke" d="M 20 -10 H 4 V 10 H 20 M 20 -10 V 10 M 4 0 H -14"/>
+    <path class="fin" d="M -10 0 L -17 -8 H -27 L -23 0 L -27 8 H -17 Z"/>
+    <g transform="translate(20 0)">
+      <path
+        class="cups"
+        class.turning={is_turning}
+        d="M -13 -6 L -1 0 L -13 6 Z M 2 -6 L 14 0 L 2 6 Z"
+      />
+    </g>
   </g>
 }

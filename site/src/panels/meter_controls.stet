@@ -1,0 +1,75 @@
+// The controls for setting the meter and counting its turns.
+import ../figures { meters_per_second }
+import ../outing
+import ../picture/dial { Dial }
+import ../rules/meter { Count, Height }
+
+const count_lengths = [10, 20, 40, 60]
+
+pub view MeterControls() {
+  <div class="choice" role="group" aria-label="Meter height">
+    <span>"Meter height" <small>"of the way down"</small></span>
+    <div class="segmented">
+      for height in Height.all {
+        <button aria-pressed={height == outing.height} on.click={outing.set_height(height)}>
+          {height.label}
+        </button>
+      }
+    </div>
+  </div>
+  <div class="choice" role="group" aria-label="Seconds to count">
+    <span>"Count for" <small>"seconds"</small></span>
+    <div class="segmented">
+      for seconds in count_lengths {
+        <button aria-pressed={seconds == outing.seconds} on.click={outing.set_seconds(seconds)}>
+          "{seconds}"
+        </button>
+      }
+    </div>
+  </div>
+  <button
+    id="count"
+    class="primary"
+    aria-disabled={outing.counting is not none or outing.count_refusal is not none}
+    on.click={outing.start_count()}
+  >
+    if outing.station is none {
+      "Sound, then count"
+    } else if outing.booked_count is none {
+      "Count the turns"
+    } else {
+      "Replace this count"
+    }
+  </button>
+  <div class="readout">
+    if outing.counting is some(counting) {
+      <Readout count={counting.count} progress={counting.progress}/>
+    } else if outing.booked_count is some(count) {
+      <Readout count={count} progress={1.0}/>
+    } else {
+      <Dial turns={0.0} progress={0.0} direction={:downstream}/>
+      <p class="muted">{height_advice(outing.height)}</p>
+    }
+  </div>
+}
+
+table height_advice(height: Height) -> Str {
+  :upper  => "The water is fastest near the top, so pair a count here with one at 0.8."
+  :middle => "Over a clean bed, the speed at 0.6 is close to the mean, so one count will do."
+  :lower  => "The water drags near the bed, so pair a count here with one at 0.2."
+}
+
+view Readout(count: Count, progress: F64) {
+  live turns = F64(count.turns) * progress
+
+  <Dial turns={@turns} progress={progress} direction={count.direction}/>
+  <p id="reading">
+    <b>{@turns.floor().to_int_clamped().with_noun("turn", "turns")}</b>
+    <span>"in {(F64(count.seconds) * progress).to_fixed(0)} s"</span>
+    if progress >= 1.0 {
+      <span class="{count.direction.name}">
+        "{meters_per_second(count.speed().abs())} m/s {count.direction.name}"
+      </span>
+    }
+  </p>
+}
