@@ -34,6 +34,8 @@ main { display: grid; grid-template-columns: minmax(0, 1fr) 21rem; gap: 1rem; al
 .panel { display: grid; gap: .85rem; padding: 1rem }
 .panel h2 { font-size: 1.35rem; line-height: 1.2 }
 .aside { padding-left: .75rem; border-left: 3px solid var(--tape) }
+.downstream { color: var(--downstream); font-weight: 600 }
+.upstream { color: var(--upstream); font-weight: 600 }
 .flagged { color: var(--flag) }
 
 .limits { display: grid; grid-auto-flow: column; grid-auto-columns: 1fr; gap: .4rem; margin: 0; text-align: center }

@@ -2,6 +2,7 @@ import icons { Icon }
 import ./outing
 import ./panels/briefing { Briefing }
 import ./panels/controls { Controls }
+import ./panels/notebook_page { NotebookPage }
 import ./picture/scene { Scene }
 
 view Page() {
@@ -13,6 +14,7 @@ view Page() {
     <main>
       <div class="stage"><Scene/></div>
       if outing.phase == :arriving { <Briefing/> } else { <Controls/> }
+      if outing.phase != :arriving { <NotebookPage/> }
     </main>
   </div>
 }

@@ -23,3 +23,9 @@ pub fn count_at(tab: BrowserTab, at: Int) {
   tab.click(css("#count"))
   wait(3s)
 }
+
+pub fn three_stations() -> BrowserTab {
+  tab = wading()
+  for at in [300, 500, 900] { count_at(tab, at) }
+  tab
+}

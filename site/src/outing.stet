@@ -24,6 +24,8 @@ pub var counting: Counting? = none
 pub live river = generate(@reach, @number)
 pub live gauging = replay(@reach, @river, @moves)
 pub live phase = @gauging.phase
+pub live tally = @gauging.tally()
+pub live can_go_on = @phase == :wading and @gauging.counts_left > 0
 
 pub live first_mark = @river.near_edge + mark_spacing
 pub live last_mark = @river.far_edge - mark_spacing

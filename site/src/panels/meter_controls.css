@@ -7,5 +7,3 @@
 .readout { display: flex; align-items: center; gap: 1rem }
 #reading { display: grid; font-variant-numeric: tabular-nums }
 #reading b { font-size: 1.5rem; line-height: 1.2 }
-.downstream { color: var(--downstream); font-weight: 600 }
-.upstream { color: var(--upstream); font-weight: 600 }

@@ -1,0 +1,6 @@
+.notebook { grid-column: 1 / -1; grid-template-columns: minmax(0, 1fr); border-top: 6px solid var(--tape); --row-background: var(--paper) }
+.notebook :global(td), .notebook :global(th) { white-space: nowrap }
+.note { display: flex; align-items: center; gap: .75rem }
+.flagged { display: inline-flex; align-items: center; gap: .3rem }
+#sum { text-align: end; font-size: 1.05rem; font-variant-numeric: tabular-nums }
+#sum b { border-bottom: 3px double; white-space: nowrap }

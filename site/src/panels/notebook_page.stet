@@ -1,0 +1,126 @@
+// The notebook as the trainee sees it, with a line for each strip.
+import fields
+import icons { Icon }
+import extra/data_table { column }
+import ../figures { cubic_meters, meters, meters_per_second, percent }
+import ../outing
+import ../rules/advice { relief_for }
+import ../rules/meter { Height }
+import ../rules/station { Station }
+import ../rules/tally { Line }
+
+data Row {
+  station: Text,
+  counts: Text,
+  span: Text,
+  width: Text,
+  depth: Text,
+  speed: Text,
+  flow: Text,
+  share: Text,
+  is_upstream: Bool,
+  is_flagged: Bool,
+  relief: Int?,
+}
+
+Row is fields.Fields
+
+fn row_for(line: Line, station: Station?) -> Row {
+  (strip, vertical) = (line.strip, line.strip.vertical)
+  Row {
+    station: meters(vertical.at),
+    counts: if station is some(metered) { counts_at(metered) } else { "water's edge" },
+    span: "{meters(strip.from)}–{meters(strip.to)}",
+    width: meters(strip.width()),
+    depth: meters(vertical.depth),
+    speed: meters_per_second(vertical.speed),
+    flow: cubic_meters(line.flow),
+    share: line.share.map(percent) else "–",
+    is_upstream: vertical.speed < 0,
+    is_flagged: line.is_flagged,
+    relief: relief_for(strip),
+  }
+}
+
+fn counts_at(station: Station) -> Text {
+  entries = Height.all.filter_map(height => {
+    count = try station.count(height)
+    "{count.turns} in {count.seconds} s at {height.label}"
+  })
+
+  entries.join(", ")
+}
+
+// The lines stay in the tape's order, so that each strip is seen to begin where the last one ends.
+fn figure(field: Str, label: Str) -> data_table.Column {
+  column(field, label, sortable: false, numeric: true)
+}
+
+pub view NotebookPage() {
+  live rows = outing.tally.lines.map(
+    line => row_for(line, outing.gauging.notebook.station(line.strip.vertical.at))
+  )
+  live columns = [
+    figure("station", "Station, m"),
+    column("counts", "Turns", sortable: false),
+    figure("span", "Strip, m"),
+    figure("width", "Width, m"),
+    figure("depth", "× Depth, m"),
+    figure("speed", "× Speed, m/s"),
+    figure("flow", "= Flow, m³/s"),
+    figure("share", "Share"),
+    column("is_flagged", "Note", sortable: false),
+  ]
+  live table =
+    data_table.table(@rows, row => row.station, @columns, data_table.Query { page_size: 50 })
+
+  <section class="paper panel notebook" aria-label="Notebook">
+    <h2>"Notebook"</h2>
+    <data_table.Table table={@table} label="Strips" cards={false} class="pin-first">
+      view cell(row, field) {
+        match field {
+          "is_flagged" => <Note row={row}/>
+          "flow" => <b class.upstream={row.is_upstream}>{row.flow}</b>
+          else => "{@table.cell_text(row, field)}"
+        }
+      }
+    </data_table.Table>
+    <Uncounted/>
+    <p id="sum">
+      "{cubic_meters(outing.tally.downstream())} downstream − {cubic_meters(outing.tally.upstream())} upstream = "
+      <b>"{cubic_meters(outing.tally.total)} m³/s"</b>
+    </p>
+  </section>
+}
+
+view Note(row: Row) {
+  <span class="note">
+    if row.is_upstream { <span class="upstream">"Upstream"</span> }
+    if row.is_flagged {
+      <span class="flagged"><Icon name={icons.flag}/>"Needs more stations"</span>
+      if outing.can_go_on and row.relief is some(at) {
+        <button
+          class="link"
+          on.click={
+            outing.go_to(F64(at))
+            Window.focus("count")
+            Window.scroll_into_view("stage")
+          }
+        >
+          "Try {meters(at)} m"
+        </button>
+      }
+    }
+  </span>
+}
+
+view Uncounted() {
+  live soundings = outing.gauging.notebook.stations.filter(station => not station.is_metered())
+
+  if not @soundings.is_empty() {
+    entries = @soundings.map(station => "{meters(station.depth)} m deep at {meters(station.at)} m")
+    <p id="uncounted" class="muted">
+      "Soundings with no count, which make no strip: {entries.join(", ")}."
+    </p>
+  }
+}

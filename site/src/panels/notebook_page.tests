@@ -1,0 +1,46 @@
+import test_tabs { BrowserTab, css }
+import ../driving { count_at, text_of, three_stations, wading }
+
+with test_tabs
+
+fn cells(tab: BrowserTab, column_number: Int) -> Text {
+  text_of(tab, "tbody tr > :nth-child({column_number})")
+}
+
+test "each line multiplies out, and the lines add up to the total" {
+  tab = three_stations()
+  expect cells(tab, 1) == "1.00 | 3.00 | 5.00 | 9.00 | 9.80"
+  expect cells(tab, 2).starts_with("water's edge | 68 in 40 s at 0.6 | 88 in 40 s at 0.6 | 49 in")
+  expect cells(tab, 3) == "1.00–2.00 | 2.00–4.00 | 4.00–7.00 | 7.00–9.40 | 9.40–9.80"
+  expect cells(tab, 4) == "1.00 | 2.00 | 3.00 | 2.40 | 0.40"
+  expect cells(tab, 5) == "0.00 | 0.60 | 0.78 | 0.34 | 0.00"
+  expect cells(tab, 6) == "0.000 | 0.510 | 0.660 | 0.368 | 0.000"
+  expect cells(tab, 7) == "0.000 | 0.612 | 1.544 | 0.300 | 0.000"
+  expect cells(tab, 8) == "0.0% | 25.0% | 62.9% | 12.3% | 0.0%"
+  expect text_of(tab, "#sum") == "2.456 downstream − 0.000 upstream = 2.456 m³/s"
+}
+
+test "a strip over its share is flagged, and its link leads to a station that relieves it" {
+  tab = three_stations()
+  expect text_of(tab, "tr:has(.flagged) > :first-child") == "3.00 | 5.00"
+  tab.click("Try 7.00 m")
+  expect text_of(tab, "#rod-at") == "7.00 m" and tab.is_focused(css("#count"))
+}
+
+test "two heights are averaged" {
+  tab = wading()
+  tab.click("0.2")
+  count_at(tab, 500)
+  tab.click("0.8")
+  count_at(tab, 500)
+  expect tab.is_visible("106 in 40 s at 0.2, 80 in 40 s at 0.8")
+  expect cells(tab, 6) == "0.000 | 0.698 | 0.000"
+}
+
+test "a sounding by itself is noted, but makes no strip" {
+  tab = wading()
+  tab.type("Place on the tape", "700")
+  tab.click("Sound the depth")
+  expect cells(tab, 3) == "1.00–5.40 | 5.40–9.80"
+  expect text_of(tab, "#uncounted").ends_with(": 0.49 m deep at 7.00 m.")
+}

@@ -1,0 +1,15 @@
+import ./gauging { mark_spacing }
+import ./strips { Strip, Vertical }
+
+// Where another station would take the most off a strip, which is halfway across the wider of its
+// two gaps. There's none if its neighbors are on the very next marks.
+pub fn relief_for(strip: Strip) -> Int? {
+  at = strip.vertical.at
+  boundary = if at - strip.from > strip.to - at { strip.from } else { strip.to }
+  if (boundary - at).abs() < mark_spacing { return none }
+  boundary - boundary % mark_spacing
+}
+
+expect relief_for(Strip { from: 185, to: 205, vertical: Vertical { at: 200 } }) == 180
+expect relief_for(Strip { from: 195, to: 215, vertical: Vertical { at: 200 } }) == 210
+expect relief_for(Strip { from: 195, to: 205, vertical: Vertical { at: 200 } }) is none
