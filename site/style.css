@@ -34,6 +34,10 @@ main { display: grid; grid-template-columns: minmax(0, 1fr) 21rem; gap: 1rem; al
 .panel { display: grid; gap: .85rem; padding: 1rem }
 .panel h2 { font-size: 1.35rem; line-height: 1.2 }
 .aside { padding-left: .75rem; border-left: 3px solid var(--tape) }
+#guidance { min-height: 3lh }
+.caption { display: flex; flex-wrap: wrap; justify-content: space-between; align-items: baseline; gap: 0 1rem; padding: .6rem 1rem .2rem }
+.caption h3 { font-size: .85rem }
+.caption b { font-size: 1.25rem; font-variant-numeric: tabular-nums }
 .downstream { color: var(--downstream); font-weight: 600 }
 .upstream { color: var(--upstream); font-weight: 600 }
 .flagged { color: var(--flag) }

@@ -3,6 +3,7 @@ import ./outing
 import ./panels/briefing { Briefing }
 import ./panels/controls { Controls }
 import ./panels/notebook_page { NotebookPage }
+import ./panels/shares { Shares }
 import ./picture/scene { Scene }
 
 view Page() {
@@ -12,7 +13,10 @@ view Page() {
       <p class="site">"{outing.reach.title} · No. {outing.number}"</p>
     </header>
     <main>
-      <div class="stage"><Scene/></div>
+      <div id="stage" class="stage">
+        <Scene/>
+        if outing.phase == :wading { <Shares/> }
+      </div>
       if outing.phase == :arriving { <Briefing/> } else { <Controls/> }
       if outing.phase != :arriving { <NotebookPage/> }
     </main>

@@ -29,3 +29,7 @@ pub fn three_stations() -> BrowserTab {
   for at in [300, 500, 900] { count_at(tab, at) }
   tab
 }
+
+pub fn box_of(tab: BrowserTab, selector: Str) -> List<F64> {
+  ["x", "y", "width", "height"].map(attribute => number_in(tab, selector, attribute).round())
+}

@@ -2,6 +2,7 @@
 import icons { Icon }
 import ../figures { meters, minutes }
 import ../outing
+import ./guidance { Guidance }
 import ./meter_controls { MeterControls }
 
 pub view Controls() {
@@ -9,7 +10,7 @@ pub view Controls() {
     <Limits/>
     <Place/>
     <MeterControls/>
-    <p id="guidance" class="aside" role="status">{outing.count_refusal?.message else ""}</p>
+    <Guidance/>
   </section>
 }
 

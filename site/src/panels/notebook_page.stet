@@ -8,6 +8,7 @@ import ../rules/advice { relief_for }
 import ../rules/meter { Height }
 import ../rules/station { Station }
 import ../rules/tally { Line }
+import ./guidance { TryLink }
 
 data Row {
   station: Text,
@@ -99,16 +100,7 @@ view Note(row: Row) {
     if row.is_flagged {
       <span class="flagged"><Icon name={icons.flag}/>"Needs more stations"</span>
       if outing.can_go_on and row.relief is some(at) {
-        <button
-          class="link"
-          on.click={
-            outing.go_to(F64(at))
-            Window.focus("count")
-            Window.scroll_into_view("stage")
-          }
-        >
-          "Try {meters(at)} m"
-        </button>
+        <TryLink at={at}/>
       }
     }
   </span>

@@ -3,7 +3,7 @@ import ../outing
 import ./cutaway { Earth, Murk, MurkGradient }
 import ./frame
 import ./landscape { Landscape }
-import ./sketch { Soundings }
+import ./sketch { Counts, Soundings, Strips }
 import ./tape { Tape }
 import ./trainee { Meter, Rod, Trainee }
 
@@ -49,7 +49,9 @@ pub view Scene() {
     <Tape river={@river} reel_at={@reel_at} is_loose={@is_arriving}/>
     <Trainee river={@river} rod_at={@rod_at}/>
     <Murk river={@river} rise={@rise} opacity={0.6}/>
+    <Strips river={@river} lines={outing.tally.lines}/>
     <Soundings river={@river} stations={outing.gauging.notebook.stations}/>
+    <Counts river={@river} stations={outing.gauging.notebook.stations}/>
     <Rod river={@river} at={@rod_at}/>
     if outing.phase == :wading {
       <Meter

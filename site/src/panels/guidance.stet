@@ -1,0 +1,39 @@
+// The instructor's word on what to do next.
+import ../figures { meters }
+import ../outing
+import ../rules/advice { relief_for }
+
+pub view Guidance() {
+  live flagged = outing.tally.flagged()
+  live heaviest = outing.tally.lines.max_by(line => line.flow.abs())
+  live metered = outing.gauging.notebook.stations.count(station => station.is_metered())
+  live permitted = outing.reach.permitted_percent
+  live fewest = Int(100).ceil_div(@permitted)
+
+  <p id="guidance" class="aside" role="status">
+    if outing.count_refusal is some(refusal) {
+      {refusal.message}
+    } else if outing.gauging.rise() > 0.0 {
+      "The river is rising, so your readings will run higher the longer you stay."
+    } else if @metered == 0 {
+      "Click the river to choose a station. The foam shows where the water is fast."
+    } else if @metered < @fewest {
+      "Work your way across. It takes at least {@fewest} stations to get every strip down to {@permitted}%."
+    } else if @flagged > 0 {
+      "{@flagged.with_noun("strip carries", "strips carry")} over {@permitted}% of the flow, so you need more stations. "
+      if @heaviest is some(line) and relief_for(line.strip) is some(at) { <TryLink at={at}/> }
+    } else {
+      "No strip is over its share. Look for gaps that could hide a surprise, and then finish."
+    }
+  </p>
+}
+
+pub view TryLink(at: Int) {
+  fn follow() {
+    outing.go_to(F64(at))
+    Window.focus("count")
+    Window.scroll_into_view("stage")
+  }
+
+  <button class="link" on.click={follow()}>"Try {meters(at)} m"</button>
+}
