@@ -1,9 +1,11 @@
 import icons { Icon }
+import widgets/dialog
 import ./outing
 import ./panels/briefing { Briefing }
 import ./panels/controls { Controls }
 import ./panels/notebook_page { NotebookPage }
 import ./panels/shares { Shares }
+import ./picture/currents { Legend }
 import ./picture/scene { Scene }
 
 view Page() {
@@ -16,9 +18,12 @@ view Page() {
       <div id="stage" class="stage">
         <Scene/>
         if outing.phase == :wading { <Shares/> }
+        if outing.phase == :finished { <Legend/> }
       </div>
-      if outing.phase == :arriving { <Briefing/> } else { <Controls/> }
+      if outing.phase == :arriving { <Briefing/> }
+      if outing.phase == :wading { <Controls/> }
       if outing.phase != :arriving { <NotebookPage/> }
     </main>
+    <dialog.ConfirmDialog/>
   </div>
 }

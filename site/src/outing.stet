@@ -77,8 +77,13 @@ pub fn start_count() {
 }
 
 // Moving on during a count skips the rest of the show, and books the whole count.
-fn end_count() {
+pub fn end_count() {
   if @counting.take() is some(ended) { play(ended.move) }
+}
+
+pub fn finish() {
+  end_count()
+  play(:finish)
 }
 
 task watch_count {

@@ -1,5 +1,6 @@
 // The controls for working at a station.
 import icons { Icon }
+import widgets/dialog
 import ../figures { meters, minutes }
 import ../outing
 import ./guidance { Guidance }
@@ -11,7 +12,39 @@ pub view Controls() {
     <Place/>
     <MeterControls/>
     <Guidance/>
+    <button
+      class="finish"
+      class.primary={outing.gauging.counts_left == 0}
+      on.click={await finish()}
+    >
+      "Finish, and see the river"
+    </button>
   </section>
+}
+
+fn finish() {
+  outing.end_count()
+  if outing.can_go_on and loose_end() is some(detail) {
+    is_sure = await dialog.confirm(
+      "Finish already?",
+      detail: detail,
+      accept: "Finish anyway",
+      decline: "Keep wading",
+    )
+    if not is_sure { return }
+  }
+
+  outing.finish()
+  Window.scroll_into_view("stage")
+}
+
+fn loose_end() -> Text? {
+  if outing.gauging.counts_left == outing.reach.counts {
+    return "You haven't taken any counts yet."
+  }
+
+  if outing.tally.flagged() == 0 { return none }
+  "{outing.tally.flagged().with_noun("strip still needs", "strips still need")} more stations."
 }
 
 view Limits() {

@@ -1,5 +1,6 @@
 // The main picture, layer by layer from the back, and what the pointer does in it.
 import ../outing
+import ./currents { Currents }
 import ./cutaway { Earth, Murk, MurkGradient }
 import ./frame
 import ./landscape { Landscape }
@@ -16,10 +17,8 @@ pub view Scene() {
   var held_at: F64? = none
 
   live river = outing.river
-  live rise = outing.gauging.rise()
   live is_arriving = outing.phase == :arriving
   live reel_at = if @is_arriving { @held_at else idle_reel_at } else { F64(@river.tape_length) }
-  live rod_at = if @is_arriving { idle_rod_at } else { outing.rod_at }
 
   fn hold(event: PointerEvent) {
     at = frame.tape_at(@river, event.x * frame.width / event.width)
@@ -42,25 +41,39 @@ pub view Scene() {
     on.pointerup={release()}
     on.pointercancel={@held_at = none}
   >
-    <defs><MurkGradient/></defs>
     <Landscape river={@river}/>
     <Earth river={@river}/>
-    <Murk river={@river} rise={@rise}/>
     <Tape river={@river} reel_at={@reel_at} is_loose={@is_arriving}/>
-    <Trainee river={@river} rod_at={@rod_at}/>
-    <Murk river={@river} rise={@rise} opacity={0.6}/>
-    <Strips river={@river} lines={outing.tally.lines}/>
-    <Soundings river={@river} stations={outing.gauging.notebook.stations}/>
-    <Counts river={@river} stations={outing.gauging.notebook.stations}/>
-    <Rod river={@river} at={@rod_at}/>
-    if outing.phase == :wading {
-      <Meter
-        river={@river}
-        at={@rod_at}
-        height={outing.height}
-        rise={@rise}
-        is_turning={outing.counting is not none}
-      />
-    }
+    if outing.phase == :finished { <Uncovered/> } else { <AtWork/> }
   </svg>
+}
+
+view AtWork() {
+  live river = outing.river
+  live rise = outing.gauging.rise()
+  live rod_at = if outing.phase == :arriving { idle_rod_at } else { outing.rod_at }
+
+  <defs><MurkGradient/></defs>
+  <Murk river={@river} rise={@rise}/>
+  <Trainee river={@river} rod_at={@rod_at}/>
+  <Murk river={@river} rise={@rise} opacity={0.6}/>
+  if outing.phase == :wading { <Strips river={@river} lines={outing.tally.lines}/> }
+  <Soundings river={@river} stations={outing.gauging.notebook.stations}/>
+  <Counts river={@river} stations={outing.gauging.notebook.stations}/>
+  <Rod river={@river} at={@rod_at}/>
+  if outing.phase == :wading {
+    <Meter
+      river={@river}
+      at={@rod_at}
+      height={outing.height}
+      rise={@rise}
+      is_turning={outing.counting is not none}
+    />
+  }
+}
+
+view Uncovered() {
+  <Currents river={outing.river}/>
+  <Strips river={outing.river} lines={outing.tally.lines} is_outline={true}/>
+  <Counts river={outing.river} stations={outing.gauging.notebook.stations}/>
 }

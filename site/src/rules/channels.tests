@@ -64,3 +64,15 @@ test "a risen river is deeper and faster" {
   expect river.sound(500, rise: 10.0) == river.sound(500) + 10
   expect river.count(500, :middle, 0, 60, rise: 10.0).turns > river.count(500, :middle, 0, 60).turns
 }
+
+test "a speed is found at the depth where the meter would read it" (
+  reach: Reach,
+  number: RiverNumber,
+) {
+  river = generate(reach, number)
+  for at in marks(river) {
+    speed = river.speed(at, 0.8)
+    expect (river.depth_of_speed(at, speed) - 0.8 * river.depth(at)).abs() < 0.001
+    expect river.depth_of_speed(at, -speed) == 0.0
+  }
+}

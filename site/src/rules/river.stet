@@ -58,8 +58,19 @@ pub fn River.mean_speed(self, at: F64, rise: F64 = 0.0) -> F64 {
 }
 
 pub fn River.speed(self, at: F64, fraction_down: F64, rise: F64 = 0.0) -> F64 {
-  power = gravel_power + power_added_by_weed * influence(@weeds, at)
+  power = @profile_power(at)
   @mean_speed(at, rise) * (power + 1.0) * (1.0 - fraction_down).pow(power)
+}
+
+fn River.profile_power(self, at: F64) -> F64 {
+  gravel_power + power_added_by_weed * influence(@weeds, at)
+}
+
+// How far down the water runs at least as fast as `speed`, and in the same direction.
+pub fn River.depth_of_speed(self, at: F64, speed: F64) -> F64 {
+  times_as_fast = @speed(at, 0.0) / speed
+  if times_as_fast <= 1.0 { return 0.0 }
+  @depth(at) * (1.0 - times_as_fast.pow(-1.0 / @profile_power(at)))
 }
 
 // The current surges and slackens. This is its mean strength over a count, which gets closer to one

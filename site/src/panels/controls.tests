@@ -1,0 +1,34 @@
+import test_tabs { css }
+import ../driving { text_of, three_stations, wading }
+
+with test_tabs
+
+test "finishing with flags asks first, and the bed stays hidden until she's sure" {
+  tab = three_stations()
+  tab.click("Finish, and see the river")
+  expect tab.is_visible("2 strips still need more stations.")
+  tab.click("Keep wading")
+  expect tab.count(css(".true-bed")) == 0
+
+  tab.click("Finish, and see the river")
+  tab.click("Finish anyway")
+
+  // The bed at 5 m is really 77.8 cm down.
+  bed = tab.attribute(css(".true-bed"), "d") else ""
+  expect bed.contains(" 470.2 457.9 ") and tab.count(css(".murk")) == 0
+}
+
+test "finishing with nothing counted asks first" {
+  tab = wading()
+  tab.click("Finish, and see the river")
+  expect tab.is_visible("You haven't taken any counts yet.")
+}
+
+test "a count that's under way when she finishes is booked" {
+  tab = wading()
+  tab.type("Place on the tape", "500")
+  tab.click(css("#count"))
+  tab.click("Finish, and see the river")
+  tab.click("Finish anyway")
+  expect text_of(tab, "#sum b") == "2.420 m³/s"
+}
