@@ -33,6 +33,7 @@ main { display: grid; grid-template-columns: minmax(0, 1fr) 21rem; gap: 1rem; al
 
 .panel { display: grid; gap: .85rem; padding: 1rem }
 .panel h2 { font-size: 1.35rem; line-height: 1.2 }
+.findings { display: grid; grid-template-rows: auto 1fr; gap: 1rem; align-self: stretch }
 .aside { padding-left: .75rem; border-left: 3px solid var(--tape) }
 #guidance { min-height: 3lh }
 .caption { display: flex; flex-wrap: wrap; justify-content: space-between; align-items: baseline; gap: 0 1rem; padding: .6rem 1rem .2rem }
@@ -50,4 +51,5 @@ main { display: grid; grid-template-columns: minmax(0, 1fr) 21rem; gap: 1rem; al
 @media (max-width: 60rem) {
   .page { padding-inline: .6rem }
   main { grid-template-columns: minmax(0, 1fr); gap: .6rem }
+  .findings { display: contents }
 }

@@ -33,3 +33,8 @@ pub fn three_stations() -> BrowserTab {
 pub fn box_of(tab: BrowserTab, selector: Str) -> List<F64> {
   ["x", "y", "width", "height"].map(attribute => number_in(tab, selector, attribute).round())
 }
+
+pub fn finish(tab: BrowserTab) {
+  tab.click("Finish, and see the river")
+  tab.click("Finish anyway")
+}

@@ -35,7 +35,7 @@ fn finish() {
   }
 
   outing.finish()
-  Window.scroll_into_view("stage")
+  Window.focus("verdict")
 }
 
 fn loose_end() -> Text? {

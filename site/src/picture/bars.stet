@@ -32,7 +32,9 @@ pub view Bars(river: River, bars: [Bar], guide_percent: Int, label: Str) {
     for level in [guide_percent, 0, -guide_percent] if F64(level) >= @scale.low {
       y = @scale.y(F64(level))
       <line class="level" class.guide={level != 0} x1={@near} x2={@far} y1={y} y2={y}/>
-      <text class="level-name" x={@near - 8.0} y={y + 4.0}>{"{level}%".replace("-", "−")}</text>
+      if level > 0 {
+        <text class="level-name" x={@near - 8.0} y={y + 4.0}>"{level}%"</text>
+      }
     }
     for bar in bars key bar.strip.vertical.at { <Column river={river} bar={bar} scale={@scale}/> }
   </svg>

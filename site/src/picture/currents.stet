@@ -41,11 +41,11 @@ view Band(river: River, speed: Int) {
 
 pub view Legend() {
   <p class="legend">
-    <span>"0.4 m/s upstream"</span>
+    <span>"0.3+ m/s upstream"</span>
     <Swatches colors={upstream_colors.reversed()}/>
     <span>"still"</span>
     <Swatches colors={downstream_colors}/>
-    <span>"1 m/s downstream"</span>
+    <span>"0.9+ m/s downstream"</span>
   </p>
 }
 

@@ -1,7 +1,5 @@
-import ./channels { RiverNumber }
 import ./fixtures { canal, crossing }
 import ./gauging { Move, replay }
-import ./reach { Reach }
 import ./river { Patch, Wave }
 
 const even_marks = [140, 200, 260, 320, 380, 440, 500, 560, 620, 680, 740, 800, 860]

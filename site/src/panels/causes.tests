@@ -1,0 +1,39 @@
+import test_tabs { css, role }
+import ../driving { finish, text_of, three_stations, wading }
+
+with test_tabs
+
+// These figures were worked out from the river's formulas by a separate program. The five strips
+// really carry 130, 539, 1,375, 402 and 16 liters a second, and perfect readings would have booked
+// 0, 606, 1,589, 299 and 0.
+
+test "a lucky total earns its star, but the flags still count against it" {
+  tab = three_stations()
+  finish(tab)
+  expect text_of(tab, "#verdict dd") == "2.456 | 2.462 | −0.2%"
+  expect tab.count(css(".met")) == 2 and tab.is_visible(role(:img, "2 of 3 stars"))
+  expect text_of(tab, ".goals li:not(.met)").ends_with("No strip over its share")
+  expect text_of(tab, "[role=tab] b") == "+1.3% | 0.0% | −1.6% | +0.1% | 0.0%"
+}
+
+test "the debrief opens on the largest cause, and each tab charts its own" {
+  tab = three_stations()
+  finish(tab)
+  expect tab.is_visible("Short counts: the error in each strip")
+  expect text_of(tab, ".bar text") == "+0.2% | −1.9% | 0.0%"
+
+  tab.click(css("[role=tab] span", text: "Wide spacing"))
+  expect text_of(tab, ".bar text") == "−5.3% | +2.7% | +8.7% | −4.2% | −0.6%"
+  expect text_of(tab, "#lesson").ends_with("from 4.00 to 7.00 m, was 0.214 m³/s too high.")
+
+  tab.click(css("[role=tab] span", text: "Eddies"))
+  expect text_of(tab, "#lesson") == "No water ran upstream in this river."
+  expect tab.count(css(".bar text")) == 0
+}
+
+test "an empty notebook misses the whole river" {
+  tab = wading()
+  finish(tab)
+  expect text_of(tab, "#verdict dd") == "0.000 | 2.462 | −100.0%"
+  expect tab.is_visible(role(:img, "0 of 3 stars"))
+}

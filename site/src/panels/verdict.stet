@@ -1,0 +1,42 @@
+// How the gauging turned out.
+import icons { Icon }
+import ../figures { cubic_meters, signed_percent }
+import ../rules/debrief { Debrief, Goal }
+
+table headline(stars: Int) -> Str {
+  3    => "One for the record"
+  2    => "A sound gauging"
+  1    => "A rough figure"
+  else => "The river won this one"
+}
+
+pub view Verdict(debrief: Debrief) {
+  <section id="verdict" class="paper panel" aria-label="Result" tabindex="-1">
+    <h2>{headline(debrief.stars())} <Stars count={debrief.stars()}/></h2>
+    <dl class="limits">
+      <div><dt>"m³/s reported"</dt><dd>{cubic_meters(debrief.reported)}</dd></div>
+      <div><dt>"m³/s true flow"</dt><dd>{cubic_meters(debrief.truth.flow)}</dd></div>
+      <div><dt>"error"</dt><dd>{signed_percent(debrief.miss(), debrief.truth.flow)}</dd></div>
+    </dl>
+    <ul class="goals">
+      for goal in Goal.all {
+        is_met = debrief.meets(goal)
+        <li class.met={is_met}>
+          <Icon name={if is_met { icons.check } else { icons.x }}/>
+          <span class="sr-only">
+            if is_met { "Met: " } else { "Missed: " }
+          </span>
+          {goal.label}
+        </li>
+      }
+    </ul>
+  </section>
+}
+
+pub view Stars(count: Int) {
+  <span class="stars" role="img" aria-label="{count} of {Goal.all.size} stars">
+    for star in 0..Goal.all.size {
+      <span class.earned={star < count}><Icon name={icons.star}/></span>
+    }
+  </span>
+}
