@@ -11,8 +11,8 @@ test "a lucky total earns its star, but the flags still count against it" {
   tab = three_stations()
   finish(tab)
   expect text_of(tab, "#verdict dd") == "2.456 | 2.462 | −0.2%"
-  expect tab.count(css(".met")) == 2 and tab.is_visible(role(:img, "2 of 3 stars"))
-  expect text_of(tab, ".goals li:not(.met)").ends_with("No strip over its share")
+  expect tab.count(css(".met")) == 1 and tab.is_visible(role(:img, "1 of 3 stars"))
+  expect text_of(tab, ".met").ends_with("Within 5% of the true flow")
   expect text_of(tab, "[role=tab] b") == "+1.3% | 0.0% | −1.6% | +0.1% | 0.0%"
 }
 

@@ -5,6 +5,7 @@
 import ./gauging { Gauging }
 import ./meter { Height }
 import ./river { River, nearest }
+import ./rounding { divide_rounded }
 import ./station { Station, mean_speed }
 import ./strips { Strip, Vertical }
 import ./tally { Line }
@@ -94,8 +95,10 @@ fn account_for(gauging: Gauging, line: Line, truth: Truth) -> Account {
   at_her_heights = flow_with(strip, reread(river, station, _ => 0.0))
   at_her_times = flow_with(strip, reread(river, station, time => gauging.reach.rise(time)))
 
-  // The eddies take the blame wherever the water really runs upstream, and the spacing elsewhere.
-  eddies = Strip { from: 0, to: water.eddy_width, vertical: exact }.flow() + water.upstream
+  // The eddies take the blame wherever the water runs upstream, or the strip says that it does. The
+  // spacing takes it everywhere else.
+  over_eddies = Strip { from: 0, to: water.eddy_width, vertical: exact }.flow()
+  eddies = if exact.speed < 0 { perfect - water.flow } else { over_eddies + water.upstream }
   Account {
     strip,
     booked: line.flow,
@@ -127,15 +130,21 @@ fn reread(river: River, station: Station, rise_at: fn(Int) -> F64) -> Vertical {
 pub table Goal | label: Str {
   close        | "Within 5% of the true flow"
   unflagged    | "No strip over its share"
-  careful      | "No cause of error over 2%"
+  careful      | "Both, with no cause of error over 2%"
 }
 
 pub fn Debrief.meets(self, goal: Goal) -> Bool {
   match goal {
-    :close => 100 * @miss().abs() <= 5 * @truth.flow
+    :close => @is_within(@miss(), 5)
     :unflagged => @flagged == 0 and @reported != 0
-    :careful => Cause.all.all(cause => 100 * @error(cause).abs() <= 2 * @truth.flow)
+    :careful =>
+      @meets(:close) and @meets(:unflagged) and Cause.all.all(cause => @is_within(@error(cause), 2))
   }
+}
+
+// An error is judged as it's printed, to a tenth of a percent.
+fn Debrief.is_within(self, error: Int, percent: Int) -> Bool {
+  divide_rounded(1000 * error.abs(), @truth.flow) <= 10 * percent
 }
 
 pub fn Debrief.stars(self) -> Int { Goal.all.count(goal => @meets(goal)) }

@@ -50,7 +50,19 @@ test "a surge during a short count is blamed on the count" {
 }
 
 test "a count that's taken late is blamed on the rise" {
-  // The last count starts at 1,175 s, when the river is up 8.375 cm and runs at 0.671 m/s.
-  moves = crossing(List.filled(16, 500), [:middle], 60)
-  expect Debrief(replay(:storm, canal, moves)).error(:rising) == 1610 - 1440
+  // The last count starts at 1,400 s, when the river is up 9.5 cm and runs at 0.680 m/s.
+  moves = crossing(List.filled(19, 500), [:middle], 60)
+  expect Debrief(replay(:storm, canal, moves)).error(:rising) == 1632 - 1440
+}
+
+test "an eddy's reading that's stretched over open water is blamed on the eddy" {
+  river = River { ..canal, eddies: [Patch { center: 500.0, radius: 40.0 }] }
+  account = Debrief(replay(:run, river, crossing([500], [:middle], 40))).accounts[1]
+  expect account.booked == -792 and account.error(:spacing) == 0
+  expect account.error(:eddies) == -792 - account.truth.flow
+}
+
+test "a miss that prints as 5.0% is within 5%" {
+  debrief = Debrief { accounts: [], truth: Water { flow: 10_000 }, reported: 9496, flagged: 0 }
+  expect debrief.meets(:close) and not Debrief { ..debrief, reported: 9495 }.meets(:close)
 }

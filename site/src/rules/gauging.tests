@@ -39,11 +39,10 @@ test "recounts use up the counts too" {
 }
 
 test "she can't start what the river won't let her finish" {
-  // The storm closes the river at 1,320 s, and this takes 35 + 16 * 75 = 1,235 s.
-  var gauging = replay(:storm, canal, crossing(List.filled(16, 500), [:middle], 60))
-  gauging.play(:count(500, :middle, 15))
-  expect gauging.refusal(:count(500, :middle, 40)) is none
-  expect gauging.refusal(:count(500, :middle, 41)) == :too_late
+  // The storm closes the river at 1,500 s, and this takes 35 + 19 * 75 = 1,460 s.
+  gauging = replay(:storm, canal, crossing(List.filled(19, 500), [:middle], 60))
+  expect gauging.refusal(:count(500, :middle, 25)) is none
+  expect gauging.refusal(:count(500, :middle, 26)) == :too_late
 }
 
 test "any saved moves can be replayed" (moves: List<Move>) {

@@ -7,9 +7,9 @@ const full_rise_centimeters = 12.0
 pub table Reach | title: Str        | permitted_percent: Int | counts: Int | steady_minutes: Int {
   run           | "Alder Run"       | 15                     | 14          | 18
   bend          | "Heron Bend"      | 12                     | 22          | 27
-  weeds         | "Crowfoot Ford"   | 15                     | 20          | 24
+  weeds         | "Crowfoot Ford"   | 15                     | 26          | 30
   boulders      | "Giant's Marbles" | 12                     | 28          | 34
-  storm         | "Thunder Flats"   | 10                     | 24          | 14
+  storm         | "Thunder Flats"   | 10                     | 24          | 17
 }
 
 pub table briefing(reach: Reach) -> Str {
