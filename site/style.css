@@ -23,7 +23,7 @@ h1, h2, h3, p { margin: 0 }
 .masthead { display: flex; flex-wrap: wrap; align-items: center; gap: .25rem 1rem; padding-block: .7rem }
 .masthead h1 { display: flex; align-items: center; gap: .5rem; font-size: 1.45rem }
 .masthead h1 svg { color: var(--downstream) }
-.site { color: var(--muted-foreground) }
+.site { margin-inline-end: auto; color: var(--muted-foreground) }
 
 main { display: grid; grid-template-columns: minmax(0, 1fr) 21rem; gap: 1rem; align-items: start }
 
@@ -34,6 +34,8 @@ main { display: grid; grid-template-columns: minmax(0, 1fr) 21rem; gap: 1rem; al
 .panel { display: grid; gap: .85rem; padding: 1rem }
 .panel h2 { font-size: 1.35rem; line-height: 1.2 }
 .findings { display: grid; grid-template-rows: auto 1fr; gap: 1rem; align-self: stretch }
+.onward { display: flex; gap: .5rem }
+.onward button { flex: auto }
 .aside { padding-left: .75rem; border-left: 3px solid var(--tape) }
 #guidance { min-height: 3lh }
 .caption { display: flex; flex-wrap: wrap; justify-content: space-between; align-items: baseline; gap: 0 1rem; padding: .6rem 1rem .2rem }

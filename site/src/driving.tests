@@ -38,3 +38,11 @@ pub fn finish(tab: BrowserTab) {
   tab.click("Finish, and see the river")
   tab.click("Finish anyway")
 }
+
+// Goes to river No. 1 of the kind that has this title.
+pub fn visit(tab: BrowserTab, title: Str) {
+  tab.click("Choose a river")
+  tab.click(title)
+  tab.type("River number", "1")
+  tab.click("Go there")
+}

@@ -1,5 +1,9 @@
-// The page's state. It keeps only which river this is and the moves so far, and derives the rest.
-import ./rules/channels { RiverNumber, generate }
+// The page's state. It saves only which river this is and the moves so far, and derives the rest.
+import json { Json }
+import storage
+import ./records
+import ./rules/channels { RiverNumber, generate, last_river_number }
+import ./rules/debrief { Debrief }
 import ./rules/gauging { Move, Refusal, mark_spacing, replay }
 import ./rules/meter { Count, CountSeconds, Height }
 import ./rules/reach { Reach }
@@ -11,9 +15,10 @@ const time_lapse = 25.0
 // A count that's being watched. It goes in the notebook when its progress reaches one.
 pub data Counting { move: Move, count: Count, progress: F64 = 0.0 }
 
-pub var reach = Reach.run
-pub var number: RiverNumber = 1
-var moves: List<Move> = []
+data Visit { reach: Reach = :run, number: RiverNumber = 1, moves: List<Move> = [] }
+Visit is Json
+
+live saved = storage.slot("stream-gauging.visit", Visit {}, on.outside_change: @counting = none)
 
 // Where the trainee was last sent, which may be past the water's edge.
 var wanted_at = 0
@@ -21,10 +26,13 @@ pub var height = Height.middle
 pub var seconds: CountSeconds = 40
 pub var counting: Counting? = none
 
+pub live reach = @saved.value.reach
+pub live number = @saved.value.number
 pub live river = generate(@reach, @number)
-pub live gauging = replay(@reach, @river, @moves)
+pub live gauging = replay(@reach, @river, @saved.value.moves)
 pub live phase = @gauging.phase
 pub live tally = @gauging.tally()
+pub live has_unfinished_work = @phase == :wading and not @gauging.notebook.stations.is_empty()
 pub live can_go_on = @phase == :wading and @gauging.counts_left > 0
 
 pub live first_mark = @river.near_edge + mark_spacing
@@ -42,7 +50,18 @@ pub live count_refusal: Refusal? = match @gauging.refusal(@count_move) {
 }
 
 fn play(move: Move) {
-  if @gauging.refusal(move) is none { @moves.push(move) }
+  if @gauging.refusal(move) is none { @saved.change(it => it.moves.push(move)) }
+}
+
+pub fn visit(kind: Reach, river_number: RiverNumber) {
+  @counting = none
+  @height = :middle
+  @saved.set(Visit { reach: kind, number: river_number })
+}
+
+// Picks any river number but the present one.
+pub fn another_number() -> RiverNumber {
+  (@number + Random.below(last_river_number - 1)) % last_river_number + 1
 }
 
 pub fn stretch_tape() {
@@ -84,6 +103,7 @@ pub fn end_count() {
 pub fn finish() {
   end_count()
   play(:finish)
+  records.note_stars(@reach, Debrief(@gauging).stars())
 }
 
 task watch_count {

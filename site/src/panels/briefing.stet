@@ -16,6 +16,7 @@ pub view Briefing() {
       <div><dt>"at most in one strip"</dt><dd>"{outing.reach.permitted_percent}%"</dd></div>
     </dl>
     <button
+      id="stretch"
       class="primary"
       on.click={
         outing.stretch_tape()

@@ -20,6 +20,8 @@ pub table briefing(reach: Reach) -> Str {
   :storm    => "It's already raining in the hills. There isn't time for every count to be a long one."
 }
 
+pub fn Reach.next(self) -> Reach { Reach.all[(Int(self) + 1) % Reach.all.size] }
+
 pub fn Reach.steady_seconds(self) -> Int { 60 * @steady_minutes }
 
 pub fn Reach.closing_seconds(self) -> Int { @steady_seconds() + rising_seconds }

@@ -1,0 +1,17 @@
+.chooser { width: min(40rem, 100vw - 1rem); max-width: none }
+form { max-width: none }
+.reaches { display: grid; gap: .4rem }
+
+.reach {
+  display: grid;
+  grid-template-columns: auto 1fr auto;
+  align-items: center;
+  gap: .1rem .6rem;
+  width: auto;
+  padding: .5rem .75rem;
+  border: 1px solid var(--rule);
+  border-radius: 8px;
+  cursor: pointer;
+}
+.reach:has(:checked) { border-color: var(--primary); background: var(--muted) }
+.reach small { grid-column: 2 / -1 }

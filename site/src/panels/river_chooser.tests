@@ -1,0 +1,38 @@
+import test_tabs { css, open_tab }
+import ../driving { text_of, three_stations, visit }
+
+with test_tabs
+
+test "another river brings its own briefing, its rocks and an empty notebook" {
+  tab = three_stations()
+  visit(tab, "Giant's Marbles")
+  expect tab.is_visible("Giant's Marbles · No. 1") and text_of(tab, ".limits dd") == "28 | 34 | 12%"
+  expect tab.count(css(".rock")) == 2 and tab.count(css(".fleck.returning")) > 0
+  tab.click("Stretch the tape")
+  expect text_of(tab, "#total") == "0.000 m³/s"
+}
+
+test "the chooser warns of unfinished work, and staying keeps it" {
+  tab = three_stations()
+  tab.click("Choose a river")
+  tab.click("Heron Bend")
+  expect tab.is_visible("Going there throws away the notebook that you've started.")
+  tab.click("Stay here")
+  expect text_of(tab, "#total") == "2.456 m³/s"
+}
+
+test "a number that no river has is refused" {
+  tab = open_tab("/")
+  tab.click("Choose a river")
+  tab.type("River number", each("0", "10000", "trout"))
+  tab.click("Go there")
+  expect tab.is_visible("Go there") and text_of(tab, ".site") == "Alder Run · No. 1"
+}
+
+test "with no number, it picks a new river" {
+  tab = open_tab("/")
+  tab.click("Choose a river")
+  tab.click("Go there")
+  expect text_of(tab, ".site").starts_with("Alder Run")
+    and text_of(tab, ".site") != "Alder Run · No. 1"
+}
