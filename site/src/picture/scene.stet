@@ -7,6 +7,7 @@ import ./landscape { Landscape }
 import ./sketch { Counts, Soundings, Strips }
 import ./tape { Tape }
 import ./trainee { Meter, Rod, Trainee }
+import ./weather { Weather }
 
 // Until the tape is up, the rod and the reel wait at these places on the near bank.
 const idle_rod_at = 55
@@ -42,6 +43,7 @@ pub view Scene() {
     on.pointercancel={@held_at = none}
   >
     <Landscape river={@river}/>
+    <Weather gauging={outing.gauging}/>
     <Earth river={@river}/>
     <Tape river={@river} reel_at={@reel_at} is_loose={@is_arriving}/>
     if outing.phase == :finished { <Uncovered/> } else { <AtWork/> }

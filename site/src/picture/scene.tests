@@ -55,3 +55,13 @@ test "a sounding is drawn at its place and depth, and is only charged once" {
   expect number_in(tab, ".sounding", "cx").round() == 470.0
   expect number_in(tab, ".sounding", "cy").round() == 458.0
 }
+
+test "the clouds gather, and it rains once the river is rising" {
+  tab = wading()
+  expect number_in(tab, ".gloom", "opacity") == 0.0
+  tab.click("60")
+  for _ in 0..13 { driving.count_at(tab, 500) }
+  expect number_in(tab, ".gloom", "opacity") > 0.8 and tab.count(css(".rain")) == 0
+  driving.count_at(tab, 500)
+  expect text_of(tab, "#rise") == "0.1" and tab.count(css(".rain")) > 0
+}
