@@ -14,7 +14,7 @@ pub view Guidance() {
     if outing.count_refusal is some(refusal) {
       {refusal.message}
     } else if outing.gauging.rise() > 0.0 {
-      "The river is rising, so your readings will run higher the longer you stay."
+      "The river is rising, and each reading is further from the flow that you came to measure."
     } else if @metered == 0 {
       "Click the river to choose a station. The foam shows where the water is fast."
     } else if @metered < @fewest {

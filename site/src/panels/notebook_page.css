@@ -4,3 +4,8 @@
 .flagged { display: inline-flex; align-items: center; gap: .3rem }
 #sum { text-align: end; font-size: 1.05rem; font-variant-numeric: tabular-nums }
 #sum b { border-bottom: 3px double; white-space: nowrap }
+
+@media (max-width: 40rem) {
+  .notebook :global(td), .notebook :global(th) { padding-inline: .3rem; font-size: .8rem }
+  .notebook :global(th), .notebook :global(th *) { white-space: normal }
+}

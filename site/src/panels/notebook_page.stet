@@ -63,8 +63,8 @@ pub view NotebookPage() {
   )
   live columns = [
     figure("station", "Station, m"),
-    column("counts", "Turns", sortable: false),
-    figure("span", "Strip, m"),
+    column("counts", "Turns", sortable: false, cell_class: "wide-only"),
+    column("span", "Strip, m", sortable: false, numeric: true, cell_class: "wide-only"),
     figure("width", "Width, m"),
     figure("depth", "× Depth, m"),
     figure("speed", "× Speed, m/s"),
@@ -82,6 +82,7 @@ pub view NotebookPage() {
         match field {
           "is_flagged" => <Note row={row}/>
           "flow" => <b class.upstream={row.is_upstream}>{row.flow}</b>
+          "share" => <span class.flagged={row.is_flagged}>{row.share}</span>
           else => "{@table.cell_text(row, field)}"
         }
       }

@@ -7,6 +7,7 @@ text { fill: #fff; stroke: #55326f; stroke-width: 4; paint-order: stroke; font-s
   justify-content: center;
   align-items: center;
   gap: .5em;
+  margin-top: -1px;
   padding: .4rem;
   background: #3d3028;
   color: #f3e9d2;
