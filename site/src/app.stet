@@ -1,9 +1,11 @@
 import icons { Icon }
 import widgets/dialog
+import ./keys
 import ./outing
 import ./panels/briefing { Briefing }
 import ./panels/causes { CauseChart, Causes }
 import ./panels/controls { Controls }
+import ./panels/field_guide { FieldGuide, FieldGuideDialog }
 import ./panels/notebook_page { NotebookPage }
 import ./panels/river_chooser { RiverChooser }
 import ./panels/shares { Shares }
@@ -15,23 +17,34 @@ import ./rules/debrief { Debrief }
 import ./rules/reach { Reach }
 
 view Page() {
-  var is_choosing = false
+  <div class="page" on.keydown={keys.press(event)}>
+    <Masthead/>
+    <main>
+      if outing.phase == :finished { <Debriefing/> } else { <Fieldwork/> }
+      if outing.phase == :arriving { <FieldGuide/> } else { <NotebookPage/> }
+    </main>
+    <dialog.ConfirmDialog/>
+  </div>
+}
 
-  <div class="page">
-    <header class="masthead">
-      <h1><Icon name={icons.waves}/>"Wading a Stream Gauging"</h1>
-      <p class="site">"{outing.reach.title} · No. {outing.number}"</p>
+view Masthead() {
+  var is_choosing = false
+  var is_reading_guide = false
+
+  <header class="masthead">
+    <h1><Icon name={icons.waves}/>"Wading a Stream Gauging"</h1>
+    <p class="site">"{outing.reach.title} · No. {outing.number}"</p>
+    <div class="tools">
+      <button class="ghost" on.click={@is_reading_guide = true}>
+        <Icon name={icons.book_open}/>"Field guide"
+      </button>
       <button class="ghost" on.click={@is_choosing = true}>
         <Icon name={icons.map}/>"Choose a river"
       </button>
-    </header>
-    <main>
-      if outing.phase == :finished { <Debriefing/> } else { <Fieldwork/> }
-      if outing.phase != :arriving { <NotebookPage/> }
-    </main>
-    if @is_choosing { <RiverChooser on.close={@is_choosing = false}/> }
-    <dialog.ConfirmDialog/>
-  </div>
+    </div>
+  </header>
+  if @is_reading_guide { <FieldGuideDialog on.close={@is_reading_guide = false}/> }
+  if @is_choosing { <RiverChooser on.close={@is_choosing = false}/> }
 }
 
 view Fieldwork() {

@@ -1,0 +1,33 @@
+import test_tabs { css, wait }
+import ./driving { text_of, wading }
+
+with test_tabs
+
+test "a station can be worked from the keyboard, even while the slider has the focus" {
+  tab = wading()
+  expect tab.is_focused("Place on the tape")
+  for key in ["shift+right", "right", "left", "left", "s"] { tab.press(key) }
+  expect text_of(tab, "#rod-at") == "2.00 m" and tab.is_visible("0.41 m deep")
+  for key in ["8", "c"] { tab.press(key) }
+  wait(3s)
+  expect tab.has_text(css("tbody"), "in 40 s at 0.8")
+}
+
+test "holding C down spends one count, but holding an arrow keeps her walking" {
+  tab = wading()
+  tab.key_down("c")
+  wait(3s)
+  tab.key_repeat("c")
+  tab.key_up("c")
+  tab.key_down("right")
+  tab.key_repeat("right")
+  expect text_of(tab, "#counts-left") == "13" and text_of(tab, "#rod-at") == "1.80 m"
+}
+
+test "the keys do nothing while the field guide is open" {
+  tab = wading()
+  tab.click("Field guide")
+  tab.press("s")
+  tab.click("Back to the river")
+  expect text_of(tab, "#time-left") == "18:00"
+}

@@ -1,0 +1,48 @@
+// The method in brief. It's shown on arrival, and is a click away after that.
+import icons { Icon }
+import widgets/dialog
+import widgets/shortcuts
+import ../keys
+import ../rules/meter { millimeters_per_turn }
+
+pub view FieldGuide() {
+  <div class="guide-notes">
+    <div>
+      <h3><Icon name={icons.ruler}/>"Place your stations"</h3>
+      <p>
+        "Each one speaks for the water halfway to its neighbors, so crowd them where it's deep and fast. "
+        "A sounding costs a little time, but no count."
+      </p>
+    </div>
+    <div>
+      <h3><Icon name={icons.timer}/>"Count the turns"</h3>
+      <p>
+        "The cups turn once for every {millimeters_per_turn / 10} cm of water. A long count evens out the surges, "
+        "but rain is coming. The clock only runs while you wade and measure."
+      </p>
+    </div>
+    <div>
+      <h3><Icon name={icons.undo_2}/>"Mind the eddies"</h3>
+      <p>
+        "Behind a rock the foam drifts the wrong way. There the meter's vane swings around, "
+        "and the notebook subtracts that strip."
+      </p>
+    </div>
+    <div>
+      <h3><Icon name={icons.star}/>"Earn three stars"</h3>
+      <p>
+        "Get within 5% of the true flow, and leave no strip flagged. For the third, also keep each "
+        "cause of error within 2%."
+      </p>
+    </div>
+  </div>
+}
+
+pub view FieldGuideDialog(on.close) {
+  <dialog.Dialog class="help" aria-label="Field guide" on.close={on.close()}>
+    <h2>"Field guide"</h2>
+    <FieldGuide/>
+    <shortcuts.Sheet commands={keys.commands} class="wide-only"/>
+    <footer><button on.click={on.close()}>"Back to the river"</button></footer>
+  </dialog.Dialog>
+}
