@@ -1,4 +1,4 @@
-import test_tabs { css, open_tab, role }
+import test_tabs { BrowserTab, css, open_tab, role }
 import ./driving
 
 with test_tabs
@@ -20,4 +20,82 @@ test "every stage fits a phone" {
   expect flow.x + flow.width < 340.0
   driving.finish(tab)
   expect not tab.overflows_horizontally(css("html"))
+}
+
+// Reads a printed figure, such as "−0.120", in units of its last digit.
+fn figure(text: Str) -> Int {
+  text.replace("−", "-").replace(".", "").to_int() else panic("that isn't a figure")
+}
+
+fn column(tab: BrowserTab, number: Int) -> List<Text> {
+  tab.texts(css("tbody tr > :nth-child({number})"))
+}
+
+// Holds the notebook to the brief's rules, from nothing but what's printed in it.
+fn check_printed_notebook(tab: BrowserTab, permitted_percent: Int) {
+  stations = column(tab, 1)
+  (widths, depths) = (column(tab, 4).map(figure), column(tab, 5).map(figure))
+  (speeds, flows) = (column(tab, 6).map(figure), column(tab, 7).map(figure))
+  total = figure(driving.text_of(tab, "#sum b").replace(" m³/s", ""))
+  expect flows.sum() == total
+
+  var reached = figure(stations[0])
+  var over_share = List<Text>()
+  for i, span in column(tab, 3) {
+    expect span.split_text("–").list().map(figure) == [reached, reached + widths[i]]
+    expect (widths[i] * depths[i] * speeds[i] - 10_000 * flows[i]).abs() <= 5000
+    reached += widths[i]
+    if 100 * flows[i].abs() > permitted_percent * total.abs() { over_share.push(stations[i]) }
+  }
+
+  expect reached == figure(stations[stations.size - 1])
+  expect tab.texts(css("tr:has(.note .flagged) > :first-child")) == over_share
+  expect tab.count(css(".pennant")) == over_share.size
+}
+
+fn among_boulders() -> BrowserTab {
+  tab = driving.wading()
+  driving.visit(tab, "Giant's Marbles")
+  tab.click("Stretch the tape")
+  tab
+}
+
+test "the printed notebook keeps the rules at every step of the longest gauging" {
+  set_time_limit(120s)
+  tab = among_boulders()
+
+  // Steps of eleven visit all 28 places, in a jumbled order.
+  for i in 0..28 {
+    driving.count_at(tab, 220 + 20 * (11 * i % 28))
+    check_printed_notebook(tab, 12)
+  }
+
+  expect column(tab, 1).size == 30 and tab.count(css(".note .upstream")) > 0
+}
+
+test "a count in an eddy reads as upstream, hangs below the chart's line, and is subtracted" {
+  tab = among_boulders()
+  driving.count_at(tab, 360)
+  expect driving.text_of(tab, "#reading").ends_with("m/s upstream")
+  expect driving.text_of(tab, "#total").starts_with("−")
+  check_printed_notebook(tab, 12)
+
+  driving.count_at(tab, 560)
+  flows = column(tab, 7)
+  subtracted = flows[1].strip_prefix("−") else panic("the eddy's flow isn't negative")
+  expect driving.text_of(tab, "#sum").starts_with("{flows[2]} downstream − {subtracted} upstream")
+
+  eddy = driving.box_of(tab, ".bar[data-at='360'] rect")
+  chute = driving.box_of(tab, ".bar[data-at='560'] rect")
+  expect eddy[1] == chute[1] + chute[3]
+
+  driving.finish(tab)
+  tab.click(css("[role=tab] span", text: "Eddies"))
+  expect tab.has_text(css("#lesson"), "Your notebook subtracted {subtracted}.")
+}
+
+test "random clicking and typing never breaks the page" {
+  set_time_limit(120s)
+  tab = driving.three_stations()
+  tab.run_random_steps(120)
 }

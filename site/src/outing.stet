@@ -33,7 +33,7 @@ pub live gauging = replay(@reach, @river, @saved.value.moves)
 pub live phase = @gauging.phase
 pub live tally = @gauging.tally()
 pub live has_unfinished_work = @phase == :wading and not @gauging.notebook.stations.is_empty()
-pub live can_go_on = @phase == :wading and @gauging.counts_left > 0
+pub live can_go_on = @gauging.can_go_on()
 
 pub live first_mark = @river.near_edge + mark_spacing
 pub live last_mark = @river.far_edge - mark_spacing

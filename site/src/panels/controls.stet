@@ -12,11 +12,7 @@ pub view Controls() {
     <Place/>
     <MeterControls/>
     <Guidance/>
-    <button
-      class="finish"
-      class.primary={outing.gauging.counts_left == 0}
-      on.click={await finish()}
-    >
+    <button class="finish" class.primary={not outing.can_go_on} on.click={await finish()}>
       "Finish, and see the river"
     </button>
   </section>

@@ -32,3 +32,23 @@ test "a count that's under way when she finishes is booked" {
   tab.click("Finish anyway")
   expect text_of(tab, "#sum b") == "2.420 m³/s"
 }
+
+test "when the river drives her out, the page stops asking for more stations" {
+  tab = wading()
+  driving.visit(tab, "Thunder Flats")
+  tab.click("Stretch the tape")
+  tab.click("60")
+  for i in 0..13 {
+    driving.count_at(tab, if i % 2 == 0 { 140 } else { 840 })
+  }
+
+  expect text_of(tab, "#time-left") == "1:12"
+    and tab.has_text(css("#guidance"), "something quicker")
+  expect tab.count(css("tbody button")) == 2
+
+  tab.click("40")
+  driving.count_at(tab, 150)
+  expect tab.count(css("tbody button")) == 0
+  tab.click("Finish, and see the river")
+  expect tab.is_focused(css("#verdict"))
+}

@@ -11,7 +11,9 @@ pub view Guidance() {
   live fewest = Int(100).ceil_div(@permitted)
 
   <p id="guidance" class="aside" role="status">
-    if outing.count_refusal is some(refusal) {
+    if not outing.can_go_on and outing.gauging.counts_left > 0 {
+      "The river is getting too high to wade. Finish, and see how you did."
+    } else if outing.count_refusal is some(refusal) {
       {refusal.message}
     } else if outing.gauging.rise() > 0.0 {
       "The river is rising, and each reading is further from the flow that you came to measure."

@@ -1,5 +1,5 @@
 // One visit to a river: what the trainee may do, and what each thing costs her in time and counts.
-import ./meter { Count, CountSeconds, Height }
+import ./meter { Count, CountSeconds, Height, shortest_count }
 import ./notebook { Notebook }
 import ./reach { Reach }
 import ./river { River }
@@ -27,7 +27,7 @@ pub table Refusal | message: Str {
   not_sounded     | "Sound the depth first, so that the meter can be set."
   too_shallow     | "It's too shallow here for the cups to turn at that height."
   no_counts_left  | "You've used all of your counts. Finish, and see how you did."
-  too_late        | "The river would be too high to wade before that was done."
+  too_late        | "The river would be too high to wade before that was done. Try something quicker, or finish."
 }
 
 pub type Gauging {
@@ -51,6 +51,12 @@ pub fn Gauging.new(reach: Reach, river: River) -> Gauging {
 pub fn Gauging.tally(self) -> Tally { @notebook.tally(@reach.permitted_percent) }
 
 pub fn Gauging.rise(self) -> F64 { @reach.rise(@clock) }
+
+// Whether she could still take even the shortest count.
+pub fn Gauging.can_go_on(self) -> Bool {
+  quickest = @duration(:count(@standing_at, :middle, shortest_count))
+  @phase == :wading and @counts_left > 0 and @clock + quickest <= @reach.closing_seconds()
+}
 
 // How many seconds a move takes, including the wade from the last place that she worked.
 pub fn Gauging.duration(self, move: Move) -> Int {

@@ -13,7 +13,9 @@ pub table Height | label: Str | fraction_down: F64 | least_depth: Int {
 }
 
 pub type Direction = downstream | upstream
-pub type CountSeconds = Int where 10 <= it <= 60
+
+pub const shortest_count = 10
+pub type CountSeconds = Int where shortest_count <= it <= 60
 
 // `started` is in seconds since the gauging began.
 pub data Count { turns: Size, seconds: CountSeconds, direction: Direction, started: Int = 0 }
