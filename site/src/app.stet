@@ -1,5 +1,6 @@
 import icons { Icon }
 import widgets/dialog
+import ./headset
 import ./keys
 import ./outing
 import ./panels/briefing { Briefing }
@@ -35,6 +36,9 @@ view Masthead() {
     <h1><Icon name={icons.waves}/>"Wading a Stream Gauging"</h1>
     <p class="site">"{outing.reach.title} · No. {outing.number}"</p>
     <div class="tools">
+      <button class="ghost" aria-pressed={headset.is_on} on.click={headset.toggle()}>
+        <Icon name={if headset.is_on { icons.volume_2 } else { icons.volume_x }}/>"Clicks"
+      </button>
       <button class="ghost" on.click={@is_reading_guide = true}>
         <Icon name={icons.book_open}/>"Field guide"
       </button>

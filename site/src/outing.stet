@@ -1,6 +1,7 @@
 // The page's state. It saves only which river this is and the moves so far, and derives the rest.
 import json { Json }
 import storage
+import ./headset
 import ./records
 import ./rules/channels { RiverNumber, generate, last_river_number }
 import ./rules/debrief { Debrief }
@@ -120,5 +121,7 @@ task watch_count {
 fn advance_count(elapsed: F64) {
   current = @counting else return
   progress = current.progress + elapsed / F64(current.count.seconds)
+  turns = F64(current.count.turns)
+  if (turns * min(progress, 1.0)).floor() > (turns * current.progress).floor() { headset.click() }
   if progress < 1.0 { @counting = Counting { ..current, progress } } else { end_count() }
 }

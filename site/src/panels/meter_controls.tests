@@ -73,3 +73,12 @@ test "dawdling lets the river rise, and the counts run out" {
   expect text_of(tab, ".limits dd") == "0 | 3:30 | 6.8" and tab.is_visible("to get out")
   expect tab.has_text(css("#guidance"), "used all") and tab.is_disabled(css("#count"))
 }
+
+test "the meter's clicks are off until they're asked for, and don't change a count" {
+  tab = wading()
+  expect tab.attribute("Clicks", "aria-pressed") == "false"
+  tab.click("Clicks")
+  count_at(tab, 500)
+  expect tab.attribute("Clicks", "aria-pressed") == "true"
+    and text_of(tab, "#reading b") == "94 turns"
+}
