@@ -33,10 +33,11 @@ main { display: grid; grid-template-columns: minmax(0, 1fr) 21rem; gap: 1rem; al
 .stage svg[role=img] { display: block; width: 100%; user-select: none }
 
 .panel { display: grid; gap: .85rem; padding: 1rem }
-.panel h2 { font-size: 1.35rem; line-height: 1.2 }
+.panel h2, dialog h2 { font-size: 1.35rem; line-height: 1.2 }
 .findings { display: grid; grid-template-rows: auto 1fr; gap: 1rem; align-self: stretch }
 .onward { display: flex; gap: .5rem }
 .onward button { flex: auto }
+.onward button:not(.primary) { background: var(--paper); border: 1px solid var(--rule) }
 .aside { padding-left: .75rem; border-left: 3px solid var(--tape) }
 #guidance { min-height: 3lh }
 .caption { display: flex; flex-wrap: wrap; justify-content: space-between; align-items: baseline; gap: 0 1rem; padding: .6rem 1rem .2rem }

@@ -18,6 +18,8 @@ test "every stage fits a phone" {
   expect not tab.overflows_horizontally(css("html"))
   flow = tab.bounding_box(css("tbody tr:nth-child(2) b"))
   expect flow.x + flow.width < 340.0
+  heading = tab.bounding_box(css("thead tr > :nth-child(7)"))
+  expect heading.x <= flow.x < heading.x + heading.width
   driving.finish(tab)
   expect not tab.overflows_horizontally(css("html"))
 }

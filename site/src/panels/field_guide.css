@@ -5,7 +5,7 @@
   gap: 1rem 2rem;
   padding-block: .5rem;
 }
-h3 { display: flex; align-items: center; gap: .5rem; margin-bottom: .3rem; font-size: 1.1rem }
+h3 { display: flex; align-items: center; gap: .5rem; margin-bottom: .3rem; font-size: 1rem }
 h3 :global(svg) { color: var(--downstream) }
 p { color: var(--muted-foreground) }
 .help { width: min(44rem, 100vw - 1rem); max-width: none }

@@ -8,4 +8,7 @@
 @media (max-width: 40rem) {
   .notebook :global(td), .notebook :global(th) { padding-inline: .3rem; font-size: .8rem }
   .notebook :global(th), .notebook :global(th *) { white-space: normal }
+
+  /* The turns and the span make way for the multiplication. */
+  .notebook :global(tr > :is(:nth-child(2), :nth-child(3))) { display: none }
 }

@@ -63,8 +63,8 @@ pub view NotebookPage() {
   )
   live columns = [
     figure("station", "Station, m"),
-    column("counts", "Turns", sortable: false, cell_class: "wide-only"),
-    column("span", "Strip, m", sortable: false, numeric: true, cell_class: "wide-only"),
+    column("counts", "Turns", sortable: false),
+    figure("span", "Strip, m"),
     figure("width", "Width, m"),
     figure("depth", "× Depth, m"),
     figure("speed", "× Speed, m/s"),
