@@ -1,5 +1,7 @@
 import test_tabs { css, role }
-import ../driving { finish, text_of, three_stations, wading }
+import ../driving { finish, text_of, three_stations, visit, wading }
+import ../rules/channels { generate }
+import ../rules/truth { Truth }
 
 with test_tabs
 
@@ -36,4 +38,29 @@ test "an empty notebook misses the whole river" {
   finish(tab)
   expect text_of(tab, "#verdict dd") == "0.000 | 2.462 | −100.0%"
   expect tab.is_visible(role(:img, "0 of 3 stars"))
+}
+
+test "a cause's bar goes right for too much, and left for too little" {
+  tab = three_stations()
+  finish(tab)
+  track = tab.bounding_boxes(css(".track"))[0]
+  middle = track.x + track.width / 2.0
+  spacing = tab.bounding_box(css("[role=tab]:nth-child(1) i"))
+  counts = tab.bounding_box(css("[role=tab]:nth-child(3) i"))
+  expect (spacing.x - middle).abs() < 0.5 and (counts.x + counts.width - middle).abs() < 0.5
+  expect (spacing.width / track.width - 0.13).abs() < 0.005
+}
+
+test "the debrief says how much water a missed eddy carried upstream" {
+  tab = wading()
+  visit(tab, "Heron Bend")
+  tab.click("Stretch the tape")
+  finish(tab)
+  tab.click(css("[role=tab] span", text: "Eddies"))
+
+  river = generate(:bend, 1)
+  water = Truth(river).between(river.near_edge, river.far_edge)
+  expect text_of(tab, "#lesson")
+    .starts_with("0.{water.upstream} m³/s ran upstream, under {meters(water.eddy_width)} m")
+  expect tab.has_text(css("#lesson"), "subtracted 0.000.")
 }

@@ -65,3 +65,23 @@ test "the clouds gather, and it rains once the river is rising" {
   driving.count_at(tab, 500)
   expect text_of(tab, "#rise") == "0.1" and tab.count(css(".rain")) > 0
 }
+
+test "a count is marked at its height, in the color of its speed" {
+  tab = wading()
+  tab.click("0.2")
+  driving.count_at(tab, 500)
+
+  // It reads 0.795 m/s, at a fifth of 78 cm down.
+  expect number_in(tab, ".counted", "cy").round() == 340.0
+  expect tab.attribute(css(".counted"), "fill") == "#a4d290"
+  expect tab.attribute(css(".strip[data-at='500']"), "fill") == "#a4d290"
+}
+
+test "the uncovered band for 0.6 m/s reaches down as far as the water runs that fast" {
+  tab = wading()
+  driving.finish(tab)
+
+  // At 5 m, that's 62 cm.
+  band = tab.attribute(css(".currents [fill='#75c192']"), "d") else ""
+  expect band.contains(" 470.2 428.3 ")
+}

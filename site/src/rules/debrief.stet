@@ -56,6 +56,7 @@ pub fn Debrief.new(gauging: Gauging) -> Debrief {
   tally = gauging.tally()
   truth = Truth(gauging.river)
   accounts = tally.lines.map(line => account_for(gauging, line, truth))
+  prove accounts.map(account => account.booked) == tally.lines.map(line => line.flow)
   proof causes_add_up(accounts)
   proof parts_make_the_whole(truth, tally.lines.map(line => line.strip), near_edge, far_edge)
   Debrief {

@@ -49,3 +49,9 @@ test "any saved moves can be replayed" (moves: List<Move>) {
   gauging = replay(:run, canal, [Move.stretch_tape] + moves)
   expect gauging.tally().lines.sum(line => line.strip.width()) == 800
 }
+
+test "a late sounding includes the rise" {
+  // It ends at 1,476 s, when the river is up 11.4 cm.
+  moves = crossing(List.filled(19, 500), [:middle], 60) + [Move.sound(510)]
+  expect replay(:storm, canal, moves).notebook.station(510)?.depth == 71
+}

@@ -35,6 +35,8 @@ pub fn Station.is_metered(self) -> Bool {
 }
 
 pub fn Station.vertical(self) -> Vertical {
+  claim result.at == @at and result.depth == @depth
+
   // The counts' direction carries through to the station's speed.
   claim if runs(self, :upstream) { result.speed <= 0 }
   claim if runs(self, :downstream) { result.speed >= 0 }
