@@ -22,7 +22,7 @@ Visit is Json
 live saved = storage.slot("stream-gauging.visit", Visit {}, on.outside_change: @counting = none)
 
 // Where the trainee was last sent, which may be past the water's edge.
-var wanted_at = 0
+var wanted_at: Int? = none
 pub var height = Height.middle
 pub var seconds: CountSeconds = 40
 pub var counting: Counting? = none
@@ -38,7 +38,7 @@ pub live can_go_on = @gauging.can_go_on()
 
 pub live first_mark = @river.near_edge + mark_spacing
 pub live last_mark = @river.far_edge - mark_spacing
-pub live rod_at = @wanted_at.clamp(@first_mark, @last_mark)
+pub live rod_at = (@wanted_at else @gauging.standing_at).clamp(@first_mark, @last_mark)
 pub live station = @gauging.notebook.station(@rod_at)
 pub live booked_count = if @station is some(station) { station.count(@height) } else { none }
 

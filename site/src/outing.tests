@@ -3,9 +3,10 @@ import ./driving { count_at, text_of, three_stations, wading }
 
 with test_tabs
 
-test "a reload keeps the notebook and the clock" {
+test "a reload keeps the notebook, the clock and her place" {
   tab = three_stations()
   tab.reload()
+  expect text_of(tab, "#rod-at") == "9.00 m"
   expect text_of(tab, "#total") == "2.456 m³/s" and text_of(tab, ".limits dd") == "11 | 13:50 | 0.0"
 }
 

@@ -37,7 +37,7 @@ pub type Gauging {
   pub readonly phase: Phase = :arriving,
   pub readonly clock: Int = 0,
   pub readonly counts_left: Int,
-  standing_at: Int,
+  pub readonly standing_at: Int,
 }
   claim 0 <= @counts_left <= @reach.counts
   claim 0 <= @clock <= @reach.closing_seconds()
