@@ -9,6 +9,11 @@
   .notebook :global(td), .notebook :global(th) { padding-inline: .3rem; font-size: .8rem }
   .notebook :global(th), .notebook :global(th *) { white-space: normal }
 
+  .note { display: grid; justify-items: start; gap: 0; font-size: .7rem; line-height: 1.15 }
+  .note, .note :global(*) { white-space: normal; text-align: start }
+  .note :global(button) { font-size: inherit }
+  .note :global(svg) { display: none }
+
   /* The turns and the span make way for the multiplication. */
   .notebook :global(tr > :is(:nth-child(2), :nth-child(3))) { display: none }
 }
