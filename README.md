@@ -38,11 +38,11 @@ These are proved for every notebook, of any calculation that returns an answer.
 - **The debrief's five errors add up to the whole miss,** to the liter. They're printed as rounded
   percentages, which may not.
 
-The rest is only tested: that strips meet halfway between stations, the averaging of several
-heights, that a reading is booked at the right station and height, the rivers and their true flow,
-which cause gets the blame for an error, the stars, saving, and what the page prints and draws. A
-test also checks that a sensible plan earns three stars on most of 20 rivers of each kind. No test
-listens to the meter's clicks.
+The rest is only tested: which moves are allowed and how long they take, that strips meet halfway
+between stations, the averaging of several heights, that a reading is booked at the right station
+and height, the rivers and their true flow, which cause gets the blame for an error, the stars,
+saving, and what the page prints and draws. A test also checks that a sensible plan earns three
+stars on most of 20 rivers of each kind. No test listens to the meter's clicks.
 
 ## Where the brief was silent
 

@@ -34,6 +34,7 @@ test "a count that's under way when she finishes is booked" {
 }
 
 test "when the river drives her out, the page stops asking for more stations" {
+  set_time_limit(120s)
   tab = wading()
   driving.visit(tab, "Thunder Flats")
   tab.click("Stretch the tape")

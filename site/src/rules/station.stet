@@ -31,6 +31,8 @@ pub fn Station.with_count(self, height: Height, count: Count) -> Station {
 }
 
 pub fn Station.is_metered(self) -> Bool {
+  claim result == any height: Height { @count(height) is not none }
+
   @upper is not none or @middle is not none or @lower is not none
 }
 
