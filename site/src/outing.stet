@@ -6,31 +6,41 @@ import ./records
 import ./rules/channels { RiverNumber, generate, last_river_number }
 import ./rules/debrief { Debrief }
 import ./rules/gauging { Move, Refusal, mark_spacing, replay }
-import ./rules/meter { Count, CountSeconds, Height }
+import ./rules/meter { CountSeconds, Height }
 import ./rules/reach { Reach }
 import ./rules/river { nearest }
 
 // A count plays this many times faster than life.
 const time_lapse = 25.0
 
-// A count that's being watched. It goes in the notebook when its progress reaches one.
-pub data Counting { move: Move, count: Count, progress: F64 = 0.0 }
-
 data Visit { reach: Reach = :run, number: RiverNumber = 1, moves: List<Move> = [] }
 Visit is Json
 
-live saved = storage.slot("stream-gauging.visit", Visit {}, on.outside_change: @counting = none)
+live saved = storage.slot("stream-gauging.visit", Visit {}, on.outside_change: end_count())
 
 // Where the trainee was last sent, which may be past the water's edge.
 var wanted_at: Int? = none
 pub var height = Height.middle
 pub var seconds: CountSeconds = 40
-pub var counting: Counting? = none
+
+// A count is saved as it starts, so that nothing can give it back. This is how much of it she has
+// watched, from zero to one.
+pub var count_progress = 1.0
+pub live is_counting = @count_progress < 1.0
 
 pub live reach = @saved.value.reach
 pub live number = @saved.value.number
 pub live river = generate(@reach, @number)
-pub live gauging = replay(@reach, @river, @saved.value.moves)
+live moves = @saved.value.moves
+live booked = replay(@reach, @river, @moves)
+
+// The page leaves out a count that she's still watching, or the notebook would give away its end.
+pub live gauging = if @is_counting {
+  replay(@reach, @river, @moves[..@moves.size - 1])
+} else {
+  @booked
+}
+
 pub live phase = @gauging.phase
 pub live tally = @gauging.tally()
 pub live has_unfinished_work = @phase == :wading and not @gauging.notebook.stations.is_empty()
@@ -39,7 +49,7 @@ pub live can_go_on = @gauging.can_go_on()
 pub live first_mark = @river.near_edge + mark_spacing
 pub live last_mark = @river.far_edge - mark_spacing
 pub live rod_at = (@wanted_at else @gauging.standing_at).clamp(@first_mark, @last_mark)
-pub live station = @gauging.notebook.station(@rod_at)
+pub live station = @booked.notebook.station(@rod_at)
 pub live booked_count = if @station is some(station) { station.count(@height) } else { none }
 
 live count_move = Move.count(@rod_at, @height, @seconds)
@@ -51,11 +61,11 @@ pub live count_refusal: Refusal? = match @gauging.refusal(@count_move) {
 }
 
 fn play(move: Move) {
-  if @gauging.refusal(move) is none { @saved.change(it => it.moves.push(move)) }
+  if @booked.refusal(move) is none { @saved.change(it => it.moves.push(move)) }
 }
 
 pub fn visit(kind: Reach, river_number: RiverNumber) {
-  @counting = none
+  end_count()
   @height = :middle
   @saved.set(Visit { reach: kind, number: river_number })
 }
@@ -88,18 +98,17 @@ pub fn set_height(chosen: Height) {
 pub fn set_seconds(chosen: CountSeconds) { @seconds = chosen }
 
 pub fn start_count() {
-  if @counting is not none or @count_refusal is not none { return }
+  if @is_counting or @count_refusal is not none { return }
 
   // The sounding may show that it's too shallow, or leave too little time.
   sound()
   if @gauging.refusal(@count_move) is not none { return }
-  @counting = Counting { move: @count_move, count: @gauging.next_count(@rod_at, @height, @seconds) }
+  play(@count_move)
+  @count_progress = 0.0
 }
 
-// Moving on during a count skips the rest of the show, and books the whole count.
-pub fn end_count() {
-  if @counting.take() is some(ended) { play(ended.move) }
-}
+// Moving on during a count skips the rest of the show.
+pub fn end_count() { @count_progress = 1.0 }
 
 pub fn finish() {
   end_count()
@@ -108,7 +117,7 @@ pub fn finish() {
 }
 
 task watch_count {
-  run while @counting is not none
+  run while @is_counting
 
   var last_frame = await Window.next_frame()
   loop {
@@ -119,9 +128,9 @@ task watch_count {
 }
 
 fn advance_count(elapsed: F64) {
-  current = @counting else return
-  progress = current.progress + elapsed / F64(current.count.seconds)
-  turns = F64(current.count.turns)
-  if (turns * min(progress, 1.0)).floor() > (turns * current.progress).floor() { headset.click() }
-  if progress < 1.0 { @counting = Counting { ..current, progress } } else { end_count() }
+  count = @booked_count else return end_count()
+  progress = min(@count_progress + elapsed / F64(count.seconds), 1.0)
+  turns = F64(count.turns)
+  if (turns * progress).floor() > (turns * @count_progress).floor() { headset.click() }
+  @count_progress = progress
 }

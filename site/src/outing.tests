@@ -1,5 +1,6 @@
-import test_tabs { css, open_tab, role, wait }
+import test_tabs { BrowserTab, css, open_tab, role, wait }
 import ./driving { count_at, text_of, three_stations, wading }
+import ./rules/fixtures { crossing }
 
 with test_tabs
 
@@ -8,6 +9,60 @@ test "a reload keeps the notebook, the clock and her place" {
   tab.reload()
   expect text_of(tab, "#rod-at") == "9.00 m"
   expect text_of(tab, "#total") == "2.456 m³/s" and text_of(tab, ".limits dd") == "11 | 13:50 | 0.0"
+}
+
+// She has seen nearly all of a count at 5 m, which will come to 94 turns in 40 s.
+fn late_in_a_count() -> BrowserTab {
+  tab = wading()
+  tab.type("Place on the tape", "500")
+  tab.click(css("#count"))
+  wait(1500ms)
+  expect text_of(tab, "#reading > *") == "88 turns | in 38 s"
+  tab
+}
+
+test "a reload during a count gives back neither the count nor its time" {
+  tab = late_in_a_count()
+  tab.reload()
+  expect text_of(tab, ".limits dd") == "13 | 16:30 | 0.0"
+  expect text_of(tab, "#reading > *") == "94 turns | in 40 s | 0.705 m/s downstream"
+}
+
+test "closing the tab during a count doesn't give it back" {
+  late_in_a_count().close()
+  expect text_of(open_tab("/"), ".limits dd") == "13 | 16:30 | 0.0"
+}
+
+test "work in a second tab comes after a count that's under way in the first" {
+  first = late_in_a_count()
+  second = open_tab("/")
+  count_at(second, 700)
+  for tab in [first, second] {
+    expect text_of(tab, ".limits dd") == "12 | 15:10 | 0.0"
+    expect tab.is_visible("94 in 40 s at 0.6")
+  }
+}
+
+test "two tabs can't both take the last count" {
+  first = wading()
+  first.click("10")
+  for _ in 0..13 { count_at(first, 500) }
+  second = open_tab("/")
+  first.click("0.2")
+  second.click("0.8")
+  for tab in [first, second] { tab.click(css("#count")) }
+  expect first.count(css("#reading")) == 1 and second.count(css("#reading")) == 0
+}
+
+test "a tab that hasn't heard that the counts are gone shows no reading" {
+  tab = wading()
+  tab.type("Place on the tape", "500")
+  tab.click("Sound the depth")
+  tab.click("0.2")
+  spent = Visit { moves: crossing(List.filled(14, 500), [:middle], 10) }
+  tab.store(:local, "stream-gauging.visit", json.encode(spent), is_heard: false)
+  tab.click(css("#count"))
+  expect tab.count(css("#reading")) == 0 and text_of(tab, "#counts-left") == "0"
 }
 
 test "a gauging can still be done when nothing can be saved" {

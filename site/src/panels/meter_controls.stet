@@ -30,7 +30,7 @@ pub view MeterControls() {
   <button
     id="count"
     class="primary"
-    aria-disabled={outing.counting is not none or outing.count_refusal is not none}
+    aria-disabled={outing.is_counting or outing.count_refusal is not none}
     on.click={outing.start_count()}
   >
     if outing.station is none {
@@ -42,10 +42,8 @@ pub view MeterControls() {
     }
   </button>
   <div class="readout">
-    if outing.counting is some(counting) {
-      <Readout count={counting.count} progress={counting.progress}/>
-    } else if outing.booked_count is some(count) {
-      <Readout count={count} progress={1.0}/>
+    if outing.booked_count is some(count) {
+      <Readout count={count} progress={outing.count_progress}/>
     } else {
       <Dial turns={0.0} progress={0.0} direction={:downstream}/>
       <p class="muted">{height_advice(outing.height)}</p>

@@ -69,7 +69,7 @@ view AtWork() {
       at={@rod_at}
       height={outing.height}
       rise={@rise}
-      is_turning={outing.counting is not none}
+      is_turning={outing.is_counting}
     />
   }
 }

@@ -118,8 +118,9 @@ pub fn Gauging.play(edit self, move: Move) {
   @clock = ends
 }
 
-// What the meter will read, if this count is the next move.
-pub fn Gauging.next_count(self, at: Int, height: Height, seconds: CountSeconds) -> Count {
+// What the meter will read, if this count is the next move. It's private, so that the only way to
+// see a reading is to pay for it.
+fn Gauging.next_count(self, at: Int, height: Height, seconds: CountSeconds) -> Count {
   started = @clock + @duration(:count(at, height, seconds)) - seconds
   @river.count(at, height, started, seconds, rise: @reach.rise(started))
 }
