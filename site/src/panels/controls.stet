@@ -21,13 +21,16 @@ pub view Controls() {
 fn finish() {
   outing.end_count()
   if outing.can_go_on and loose_end() is some(detail) {
+    asked_about = outing.gauging
     is_sure = await dialog.confirm(
       "Finish already?",
       detail: detail,
       accept: "Finish anyway",
       decline: "Keep wading",
     )
-    if not is_sure { return }
+
+    // Another tab may have moved on meanwhile, and her answer wasn't about its gauging.
+    if not is_sure or outing.gauging != asked_about { return }
   }
 
   outing.finish()

@@ -1,4 +1,4 @@
-import test_tabs { css }
+import test_tabs { css, open_tab }
 import ../driving { text_of, three_stations, wading }
 
 with test_tabs
@@ -22,6 +22,16 @@ test "finishing with nothing counted asks first" {
   tab = wading()
   tab.click("Finish, and see the river")
   expect tab.is_visible("You haven't taken any counts yet.")
+}
+
+test "a yes to finishing one gauging doesn't finish the next, which another tab has begun" {
+  first = three_stations()
+  first.click("Finish, and see the river")
+  second = open_tab("/")
+  driving.visit(second, "Heron Bend")
+  second.click("Stretch the tape")
+  first.click("Finish anyway")
+  expect text_of(second, "#counts-left") == "22"
 }
 
 test "a count that's under way when she finishes is booked" {
