@@ -75,6 +75,15 @@ test "the printed notebook keeps the rules at every step of the longest gauging"
   expect column(tab, 1).size == 30 and tab.count(css(".note .upstream")) > 0
 }
 
+test "Thunder Flats flags a strip of 11%, which the other rivers permit" {
+  tab = driving.wading()
+  driving.visit(tab, "Thunder Flats")
+  tab.click("Stretch the tape")
+  for at in [200, 300, 350, 400, 500, 600, 700] { driving.count_at(tab, at) }
+  expect driving.text_of(tab, "tr:has(.note .flagged) > :nth-child(8)").starts_with("11.")
+  check_printed_notebook(tab, 10)
+}
+
 test "a count in an eddy reads as upstream, hangs below the chart's line, and is subtracted" {
   tab = among_boulders()
   driving.count_at(tab, 360)

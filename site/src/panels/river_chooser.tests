@@ -36,3 +36,17 @@ test "with no number, it picks a new river" {
   expect text_of(tab, ".site").starts_with("Alder Run")
     and text_of(tab, ".site") != "Alder Run · No. 1"
 }
+
+test "each exercise is briefed with its own counts, minutes and share" {
+  tab = open_tab("/")
+  for (title, limits) in [
+    ("Alder Run", "14 | 18 | 15%"),
+    ("Heron Bend", "22 | 27 | 12%"),
+    ("Crowfoot Ford", "26 | 30 | 15%"),
+    ("Giant's Marbles", "28 | 34 | 12%"),
+    ("Thunder Flats", "24 | 17 | 10%"),
+  ] {
+    visit(tab, title)
+    expect text_of(tab, ".limits dd") == limits
+  }
+}

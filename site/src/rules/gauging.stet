@@ -4,6 +4,7 @@ import ./notebook { Notebook }
 import ./reach { Reach }
 import ./river { River }
 import ./station { Station }
+import ./strips { covers }
 import ./tally { Tally }
 
 // The tape has a mark every ten centimeters, and a station has to be on one.
@@ -48,7 +49,17 @@ pub fn Gauging.new(reach: Reach, river: River) -> Gauging {
   Gauging { reach, river, notebook, counts_left: reach.counts, standing_at: river.near_edge }
 }
 
-pub fn Gauging.tally(self) -> Tally { @notebook.tally(@reach.permitted_percent) }
+pub fn Gauging.tally(self) -> Tally {
+  claim covers(result.lines.map(line => line.strip), @river.near_edge, @river.far_edge)
+  claim result == @notebook.tally(@reach.permitted_percent)
+
+  // A strip is judged by this exercise's own permitted share.
+  claim every line in result.lines {
+    line.is_flagged == (100 * line.flow.abs() > @reach.permitted_percent * result.total.abs())
+  }
+
+  @notebook.tally(@reach.permitted_percent)
+}
 
 pub fn Gauging.rise(self) -> F64 { @reach.rise(@clock) }
 

@@ -55,3 +55,13 @@ test "a late sounding includes the rise" {
   moves = crossing(List.filled(19, 500), [:middle], 60) + [Move.sound(510)]
   expect replay(:storm, canal, moves).notebook.station(510)?.depth == 71
 }
+
+test "each exercise flags by its own share" {
+  moves = crossing([150, 230, 300, 360, 420, 480, 540, 610, 690, 780, 860], [:middle], 30)
+  shares = replay(:storm, canal, moves).tally().lines.filter_map(line => line.share)
+  expect shares == [0, 30, 75, 93, 100, 109, 115, 124, 132, 124, 81, 24, 0]
+
+  // None of those is over 15%, three are over 12%, and five are over 10%.
+  flagged = Reach.all.map(reach => replay(reach, canal, moves).tally().flagged())
+  expect flagged == [0, 3, 0, 3, 5]
+}

@@ -7,6 +7,13 @@ pub data Line { strip: Strip, flow: Int, share: Int?, is_flagged: Bool }
 pub type Tally { pub readonly lines: List<Line>, pub readonly total: Int }
   claim @total == @lines.sum(line => line.flow)
   claim every line in @lines { line.flow == line.strip.flow() }
+  claim every line in @lines { is_share(line.share, line.flow, @total) }
+
+// A share is the size of a flow over the size of the total, rounded up to a tenth of a percent.
+spec fn is_share(share: Int?, flow: Int, total: Int) -> Bool {
+  tenths = share else return total == 0
+  (tenths - 1) * total.abs() < 1000 * flow.abs() <= tenths * total.abs()
+}
 
 pub fn Tally.new(strips: [Strip], permitted_percent: Int) -> Tally {
   claim result.lines.map(line => line.strip) == strips
@@ -44,7 +51,11 @@ pub fn Tally.upstream(self) -> Int {
   @lines.sum(line => if line.strip.vertical.speed < 0 { line.flow.abs() } else { 0 })
 }
 
-pub fn Tally.flagged(self) -> Int { @lines.count(line => line.is_flagged) }
+pub fn Tally.flagged(self) -> Int {
+  claim (result == 0) == every line in @lines { not line.is_flagged }
+
+  @lines.count(line => line.is_flagged)
+}
 
 pub proof fn upstream_subtracts(tally: Tally) {
   claim tally.total == tally.downstream() - tally.upstream()
