@@ -21,6 +21,10 @@ pub type Move =
   | count(at: Int, height: Height, seconds: CountSeconds)
   | finish
 
+spec fn Move.counts_at(self, at: Int, height: Height) -> Bool {
+  self is :count(mark, held_at, _) and mark == at and held_at == height
+}
+
 pub table Refusal | message: Str {
   wrong_phase     | "That can't be done now."
   not_a_station   | "A station has to be on one of the tape's marks, between the water's edges."
@@ -105,6 +109,27 @@ pub fn Gauging.play(edit self, move: Move) {
   claim if not is_allowed { identical(self, old self) }
   claim @counts_left
     == old @counts_left - if is_allowed and move is :count(_, _, _) { 1 } else { 0 }
+
+  // A reading is booked where it was taken.
+  claim if is_allowed and move is :sound(at) {
+    @notebook.depth(at) == @river.sound(at, rise: @rise())
+  }
+
+  claim if is_allowed and move is :count(at, height, seconds) {
+    @notebook.reading(at, height) == old @next_count(at, height, seconds)
+  }
+
+  // No other reading is lost, changed or made up.
+  claim every at: Int {
+    move == :sound(at) or @notebook.depth(at) == old @notebook.depth(at)
+  }
+
+  claim every at: Int {
+    every height: Height {
+      move.counts_at(at, height)
+        or @notebook.reading(at, height) == old @notebook.reading(at, height)
+    }
+  }
 
   // Nobody can improve her notebook once she has seen the answer.
   claim if old @phase == :finished { identical(self, old self) }

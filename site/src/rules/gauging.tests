@@ -65,3 +65,13 @@ test "each exercise flags by its own share" {
   flagged = Reach.all.map(reach => replay(reach, canal, moves).tally().flagged())
   expect flagged == [0, 3, 0, 3, 5]
 }
+
+test "counts at three heights are all kept, in whatever order they're taken" {
+  first = each(0..3)
+  step = each(1, 2)
+  heights = List.filled_by(3, i => Height.all[(first + i * step) % 3])
+  station = replay(:run, canal, crossing([500], heights, 40)).notebook.stations[0]
+
+  // The speeds are 0.6 * 1.18 * h^0.18 m/s, where h is 0.8, 0.4 and 0.2 of the way up.
+  expect Height.all.filter_map(height => station.count(height)?.turns) == [91, 80, 71]
+}

@@ -24,17 +24,31 @@ pub fn Notebook.new(near_edge: Int, far_edge: Int) -> Notebook {
 pub fn Notebook.is_in_water(self, at: Int) -> Bool { @near_edge < at < @far_edge }
 
 pub fn Notebook.station(self, at: Int) -> Station? {
+  claim (result is none) == every station in @stations { station.at != at }
+  claim every station in @stations { if station.at == at { result == station } }
+
   @stations.first_where(other => other.at == at)
+}
+
+pub spec fn Notebook.depth(self, at: Int) -> Int? { @station(at)?.depth }
+
+pub spec fn Notebook.reading(self, at: Int, height: Height) -> Count? {
+  (try @station(at)).count(height)
 }
 
 pub fn Notebook.add(edit self, station: Station) {
   proved require @is_in_water(station.at) and @stations.all(other => other.at != station.at)
+  claim @station(station.at) == station
+  claim every mark: Int { if mark != station.at { @station(mark) == old @station(mark) } }
 
   place = @stations.find_where(other => other.at > station.at) else @stations.size
   @stations.insert(place, station)
 }
 
 pub fn Notebook.record(edit self, at: Int, height: Height, count: Count) {
+  claim @station(at) == (old @station(at))?.with_count(height, count)
+  claim every mark: Int { if mark != at { @station(mark) == old @station(mark) } }
+
   place = @stations.find_where(other => other.at == at) else panic("a count needs a station")
   @stations[place] = @stations[place].with_count(height, count)
 }

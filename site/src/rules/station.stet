@@ -23,6 +23,11 @@ pub fn Station.count(self, height: Height) -> Count? {
 
 // A second count at the same height takes the place of the first.
 pub fn Station.with_count(self, height: Height, count: Count) -> Station {
+  claim result.at == @at and result.depth == @depth and result.sounded == @sounded
+  claim every other: Height {
+    result.count(other) == if other == height { some(count) } else { @count(other) }
+  }
+
   match height {
     :upper => Station { ..self, upper: count }
     :middle => Station { ..self, middle: count }
