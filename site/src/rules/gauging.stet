@@ -48,7 +48,13 @@ pub type Gauging {
   claim 0 <= @clock <= @reach.closing_seconds()
   claim @notebook.near_edge == @river.near_edge and @notebook.far_edge == @river.far_edge
 
+  // She never has a reading that she hasn't paid for.
+  claim @notebook.stations.sum(station => station.readings()) <= @reach.counts - @counts_left
+
 pub fn Gauging.new(reach: Reach, river: River) -> Gauging {
+  claim result.counts_left == reach.counts and result.clock == 0
+  claim result.phase == :arriving and result.notebook.stations.is_empty()
+
   notebook = Notebook(river.near_edge, river.far_edge)
   Gauging { reach, river, notebook, counts_left: reach.counts, standing_at: river.near_edge }
 }
@@ -86,7 +92,36 @@ fn Gauging.wading_seconds(self, to: Int) -> Int {
   (to - @standing_at).abs().ceil_div(wading_centimeters_per_second)
 }
 
+// These two give README.md's rules in its own numbers, and share no limit with the code that they
+// judge.
+spec fn Gauging.allows(self, move: Move) -> Bool {
+  has_time = @clock + @cost(move) <= 60 * (@reach.steady_minutes + 8)
+  match move {
+    :stretch_tape => @phase == :arriving
+    :finish => @phase == :wading
+    :sound(at) => {
+      is_mark = @river.near_edge < at < @river.far_edge and at % 10 == 0
+      @phase == :wading and has_time and is_mark and @notebook.depth(at) is none
+    }
+    :count(at, height, _) => {
+      depth = @notebook.depth(at) else return false
+      is_deep_enough = depth >= if height == :middle { 12 } else { 25 }
+      @phase == :wading and has_time and is_deep_enough and @counts_left > 0
+    }
+  }
+}
+
+spec fn Gauging.cost(self, move: Move) -> Int {
+  match move {
+    :sound(at) => (5 * (at - @standing_at).abs() + 99) / 100 + 15
+    :count(at, _, seconds) => (5 * (at - @standing_at).abs() + 99) / 100 + 15 + seconds
+    else => 0
+  }
+}
+
 pub fn Gauging.refusal(self, move: Move) -> Refusal? {
+  claim (result is none) == @allows(move)
+
   needed_phase: Phase = if move == :stretch_tape { :arriving } else { :wading }
   if @phase != needed_phase { return :wrong_phase }
 
@@ -105,10 +140,22 @@ pub fn Gauging.refusal(self, move: Move) -> Refusal? {
 }
 
 pub fn Gauging.play(edit self, move: Move) {
-  spec is_allowed = old @refusal(move) is none
+  spec is_allowed = old @allows(move)
   claim if not is_allowed { identical(self, old self) }
   claim @counts_left
     == old @counts_left - if is_allowed and move is :count(_, _, _) { 1 } else { 0 }
+  claim @reach == old @reach and identical(@river, old @river)
+  claim if is_allowed { @clock == old @clock + old @cost(move) }
+  claim if is_allowed {
+    @phase == if move == :finish { :finished } else { :wading }
+  }
+
+  claim if is_allowed {
+    @standing_at == match move {
+      :sound(at) | :count(at, _, _) => at
+      else => old @standing_at
+    }
+  }
 
   // A reading is booked where it was taken.
   claim if is_allowed and move is :sound(at) {
@@ -157,11 +204,18 @@ pub fn Gauging.play(edit self, move: Move) {
 // What the meter will read, if this count is the next move. It's private, so that the only way to
 // see a reading is to pay for it.
 fn Gauging.next_count(self, at: Int, height: Height, seconds: CountSeconds) -> Count {
+  claim result.seconds == seconds
+  claim result.started + seconds == @clock + @cost(:count(at, height, seconds))
+  claim result
+    == @river.count(at, height, result.started, seconds, rise: @reach.rise(result.started))
+
   started = @clock + @duration(:count(at, height, seconds)) - seconds
   @river.count(at, height, started, seconds, rise: @reach.rise(started))
 }
 
 pub fn replay(reach: Reach, river: River, moves: [Move]) -> Gauging {
+  claim result.reach == reach and identical(result.river, river)
+
   var gauging = Gauging(reach, river)
   for move in moves { gauging.play(move) }
   gauging

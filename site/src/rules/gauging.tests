@@ -33,6 +33,29 @@ test "shallow water only takes the meter at 0.6" {
   expect gauging.refusal(:count(130, each(Height.upper, Height.lower), 40)) == :too_shallow
 }
 
+test "water that's exactly as deep as a height needs will do, and a centimeter less won't" {
+  (height, needed) = each((Height.upper, 25.0), (Height.middle, 12.0), (Height.lower, 25.0))
+  moves: List<Move> = [:stretch_tape, :sound(500)]
+  enough = replay(:run, River { ..canal, pool_depth: needed }, moves)
+  less = replay(:run, River { ..canal, pool_depth: needed - 1.0 }, moves)
+  expect enough.refusal(:count(500, height, 40)) is none
+  expect less.refusal(:count(500, height, 40)) == :too_shallow
+}
+
+test "she can go on for just as long as the shortest count would fit" {
+  // These end at 1,475 s and 1,476 s. The shortest count takes 25 s, and she's out at 1,500 s.
+  moves = crossing(List.filled(18, 500), [:middle], 60) + [Move.count(500, :middle, 30)]
+  expect replay(:storm, canal, moves + [Move.count(500, :middle, 30)]).can_go_on()
+  expect not replay(:storm, canal, moves + [Move.count(500, :middle, 31)]).can_go_on()
+}
+
+test "she can't go on without a count, or after the debrief" {
+  moves = crossing(List.filled(13, 500), [:middle], 10)
+  expect replay(:run, canal, moves).can_go_on()
+  last = each(Move.count(500, :middle, 10), Move.finish)
+  expect not replay(:run, canal, moves + [last]).can_go_on()
+}
+
 test "recounts use up the counts too" {
   gauging = replay(:run, canal, crossing(List.filled(14, 500), [:middle], 10))
   expect gauging.refusal(:count(500, :middle, 10)) == :no_counts_left
