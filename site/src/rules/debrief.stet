@@ -52,6 +52,11 @@ pub fn Debrief.new(gauging: Gauging) -> Debrief {
   // The five causes account for the whole miss, to the liter.
   claim explained(result.accounts) == result.reported - result.truth.flow
 
+  // It judges the notebook's own total and flags, against the whole river.
+  claim result.reported == gauging.tally().total and result.flagged == gauging.tally().flagged()
+  claim result.truth.flow
+    == flow_between(Truth(gauging.river), gauging.river.near_edge, gauging.river.far_edge)
+
   (near_edge, far_edge) = (gauging.river.near_edge, gauging.river.far_edge)
   tally = gauging.tally()
   truth = Truth(gauging.river)
@@ -73,6 +78,18 @@ spec fn explained(accounts: [Account]) -> Int {
     + accounts.sum(account => account.error(:counts))
     + accounts.sum(account => account.error(:height))
     + accounts.sum(account => account.error(:rising))
+}
+
+// The figures that the page asks for add up in the same way.
+pub proof fn errors_make_the_miss(gauging: Gauging) {
+  claim if Debrief(gauging) returns debrief {
+    debrief.error(:spacing)
+        + debrief.error(:eddies)
+        + debrief.error(:counts)
+        + debrief.error(:height)
+        + debrief.error(:rising)
+      == debrief.miss()
+  }
 }
 
 proof fn causes_add_up(accounts: [Account]) {
@@ -134,7 +151,25 @@ pub table Goal | label: Str {
   careful      | "Both, with no cause of error over 2%"
 }
 
+// To a tenth of a percent, a miss under 5.05% prints as 5.0% at most, and an error under 2.05% as
+// 2.0%.
+spec fn Debrief.is_close(self) -> Bool {
+  10_000 * (@reported - @truth.flow).abs() < 505 * @truth.flow
+}
+
+spec fn Debrief.has_only_small_errors(self) -> Bool {
+  every cause: Cause { 10_000 * @error(cause).abs() < 205 * @truth.flow }
+}
+
+spec fn Debrief.is_unflagged(self) -> Bool { @flagged == 0 and @reported != 0 }
+
 pub fn Debrief.meets(self, goal: Goal) -> Bool {
+  claim result == match goal {
+    :close => @is_close()
+    :unflagged => @is_unflagged()
+    :careful => @is_close() and @is_unflagged() and @has_only_small_errors()
+  }
+
   match goal {
     :close => @is_within(@miss(), 5)
     :unflagged => @flagged == 0 and @reported != 0
@@ -148,7 +183,15 @@ fn Debrief.is_within(self, error: Int, percent: Int) -> Bool {
   divide_rounded(1000 * error.abs(), @truth.flow) <= 10 * percent
 }
 
-pub fn Debrief.stars(self) -> Int { Goal.all.count(goal => @meets(goal)) }
+pub fn Debrief.stars(self) -> Int {
+  claim result == match (@is_close(), @is_unflagged()) {
+    (true, true) => if @has_only_small_errors() { 3 } else { 2 }
+    (false, false) => 0
+    else => 1
+  }
+
+  Goal.all.count(goal => @meets(goal))
+}
 
 pub fn Debrief.largest_cause(self) -> Cause {
   Cause.all.max_by(cause => @error(cause).abs()) else panic("there are five causes")

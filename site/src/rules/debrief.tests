@@ -66,3 +66,31 @@ test "a miss that prints as 5.0% is within 5%" {
   debrief = Debrief { accounts: [], truth: Water { flow: 10_000 }, reported: 9496, flagged: 0 }
   expect debrief.meets(:close) and not Debrief { ..debrief, reported: 9495 }.meets(:close)
 }
+
+// A gauging of 10,000 liters a second with no flags, whose whole miss has one cause.
+fn missed_by(error: Int, cause: Cause) -> Debrief {
+  due_to = Cause.all.map(other => if other == cause { error } else { 0 })
+  account = Account {
+    strip: Strip { from: 100, to: 900, vertical: Vertical { at: 500 } },
+    booked: 10_000 + error,
+    truth: Water { flow: 10_000 },
+    spacing: due_to[0],
+    eddies: due_to[1],
+    counts: due_to[2],
+    height: due_to[3],
+    rising: due_to[4],
+  }
+
+  Debrief { accounts: [account], truth: account.truth, reported: account.booked, flagged: 0 }
+}
+
+test "any cause may print as 2.0% either way, and 2.1% costs the third star" {
+  cause = Cause.all[each(0..5)]
+  sign = each(1, -1)
+  expect missed_by(204 * sign, cause).stars() == 3
+  expect missed_by(205 * sign, cause).stars() == 2
+}
+
+test "one flag costs two stars, however good the total" {
+  expect Debrief { ..missed_by(0, :spacing), flagged: 1 }.stars() == 1
+}
