@@ -1,7 +1,7 @@
 // The trainee's notebook, which holds the water's edges and her stations in order along the tape.
 import ./meter { Count, Height }
 import ./station { Station }
-import ./strips { Vertical, covers }
+import ./strips { Vertical, covers, meet_halfway }
 import ./tally { Tally }
 
 pub type Notebook {
@@ -25,7 +25,9 @@ pub fn Notebook.is_in_water(self, at: Int) -> Bool { @near_edge < at < @far_edge
 
 pub fn Notebook.station(self, at: Int) -> Station? {
   claim (result is none) == every station in @stations { station.at != at }
-  claim every station in @stations { if station.at == at { result == station } }
+  claim every station in @stations {
+    if station.at == at { result == station }
+  }
 
   @stations.first_where(other => other.at == at)
 }
@@ -39,7 +41,9 @@ pub spec fn Notebook.reading(self, at: Int, height: Height) -> Count? {
 pub fn Notebook.add(edit self, station: Station) {
   proved require @is_in_water(station.at) and @stations.all(other => other.at != station.at)
   claim @station(station.at) == station
-  claim every mark: Int { if mark != station.at { @station(mark) == old @station(mark) } }
+  claim every mark: Int {
+    if mark != station.at { @station(mark) == old @station(mark) }
+  }
 
   place = @stations.find_where(other => other.at > station.at) else @stations.size
   @stations.insert(place, station)
@@ -47,7 +51,9 @@ pub fn Notebook.add(edit self, station: Station) {
 
 pub fn Notebook.record(edit self, at: Int, height: Height, count: Count) {
   claim @station(at) == (old @station(at))?.with_count(height, count)
-  claim every mark: Int { if mark != at { @station(mark) == old @station(mark) } }
+  claim every mark: Int {
+    if mark != at { @station(mark) == old @station(mark) }
+  }
 
   place = @stations.find_where(other => other.at == at) else panic("a count needs a station")
   @stations[place] = @stations[place].with_count(height, count)
@@ -73,6 +79,7 @@ fn Notebook.verticals(self) -> List<Vertical> {
 
 pub fn Notebook.tally(self, permitted_percent: Int) -> Tally {
   claim covers(result.lines.map(line => line.strip), @near_edge, @far_edge)
+  claim meet_halfway(result.lines.map(line => line.strip))
 
   // There's a strip for each edge and each metered station, and no other.
   claim result.lines.map(line => line.strip.vertical) == @verticals()

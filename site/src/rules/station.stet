@@ -46,12 +46,20 @@ pub fn Station.is_metered(self) -> Bool {
 pub fn Station.vertical(self) -> Vertical {
   claim result.at == @at and result.depth == @depth
 
+  // The speed is the mean of its counts, with 0.6 taken twice, to the nearest millimeter a second.
+  spec speeds = @speeds_at(:upper) + @speeds_at(:middle) + @speeds_at(:middle) + @speeds_at(:lower)
+  claim 2 * (result.speed * speeds.size - speeds.sum()).abs() <= speeds.size
+
   // The counts' direction carries through to the station's speed.
   claim if runs(self, :upstream) { result.speed <= 0 }
   claim if runs(self, :downstream) { result.speed >= 0 }
 
   speed = mean_speed(@upper?.speed(), @middle?.speed(), @lower?.speed())
   Vertical { at: @at, depth: @depth, speed }
+}
+
+spec fn Station.speeds_at(self, height: Height) -> [Int] {
+  if @count(height) is some(count) { [count.speed()] } else { [] }
 }
 
 spec fn runs(station: Station, direction: meter.Direction) -> Bool {

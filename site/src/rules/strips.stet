@@ -35,6 +35,13 @@ pub spec fn covers(strips: [Strip], start: Int, end: Int) -> Bool {
     and every i in 1..strips.size { strips[i - 1].to == strips[i].from }
 }
 
+// Each boundary is as far from the vertical before it as from the one after, to the centimeter.
+pub spec fn meet_halfway(strips: [Strip]) -> Bool {
+  every i in 1..strips.size {
+    (2 * strips[i].from - strips[i - 1].vertical.at - strips[i].vertical.at).abs() <= 1
+  }
+}
+
 pub fn cut(verticals: [Vertical]) -> List<Strip> {
   proved require verticals.size > 0
   proved require every i in 1..verticals.size { verticals[i - 1].at < verticals[i].at }
@@ -42,6 +49,7 @@ pub fn cut(verticals: [Vertical]) -> List<Strip> {
   claim result.size == verticals.size
   claim every i, strip in result { strip.vertical == verticals[i] }
   claim every strip in result { strip.from <= strip.vertical.at <= strip.to }
+  claim meet_halfway(result)
 
   List.filled_by(verticals.size, i => {
     vertical = verticals[i]
