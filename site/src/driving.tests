@@ -1,10 +1,24 @@
 // Helpers for the page's tests. The page opens on Alder Run No. 1.
+import json { Json }
 import test_tabs { BrowserTab, css, open_tab, role, wait }
+import ./rules/gauging { Move }
+import ./rules/reach { Reach }
 
 pub fn wading() -> BrowserTab {
   tab = open_tab("/")
   tab.set_frame_rate(10)
   tab.click("Stretch the tape")
+  tab
+}
+
+data SavedVisit { reach: Reach, number: Int, moves: List<Move> }
+SavedVisit is Json
+
+// Opens the page as if she had made these moves on an earlier day.
+pub fn resumed(reach: Reach, number: Int, moves: [Move]) -> BrowserTab {
+  tab = open_tab("/")
+  tab.store(:local, "stream-gauging.visit", json.encode(SavedVisit { reach, number, moves }))
+  tab.reload()
   tab
 }
 

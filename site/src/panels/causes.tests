@@ -1,6 +1,8 @@
 import test_tabs { css, role }
 import ../driving { finish, text_of, three_stations, visit, wading }
 import ../rules/channels { generate }
+import ../rules/fixtures { crossing }
+import ../rules/gauging { Move }
 import ../rules/truth { Truth }
 
 with test_tabs
@@ -23,6 +25,7 @@ test "the debrief opens on the largest cause, and each tab charts its own" {
   finish(tab)
   expect tab.is_visible("Short counts: the error in each strip")
   expect text_of(tab, ".bar text") == "+0.2% | −1.9% | 0.0%"
+  expect text_of(tab, "#lesson").ends_with("from 4.00 to 7.00 m, was 0.047 m³/s too low.")
 
   tab.click(css("[role=tab] span", text: "Wide spacing"))
   expect text_of(tab, ".bar text") == "−5.3% | +2.7% | +8.7% | −4.2% | −0.6%"
@@ -63,4 +66,12 @@ test "the debrief says how much water a missed eddy carried upstream" {
   expect text_of(tab, "#lesson")
     .starts_with("0.{water.upstream} m³/s ran upstream, under {meters(water.eddy_width)} m")
   expect tab.has_text(css("#lesson"), "subtracted 0.000.")
+}
+
+test "the debrief says whether the river rose, and how far" {
+  // These take 1,010 s and 1,085 s, and the river starts to rise at 1,080 s.
+  (counts, opening) = each((13, "You were out before"), (14, "The river rose 0.1 cm"))
+  tab = driving.resumed(:run, 1, crossing(List.filled(counts, 500), [:middle], 60) + [Move.finish])
+  tab.click(css("[role=tab] span", text: "Rising river"))
+  expect text_of(tab, "#lesson").starts_with(opening)
 }

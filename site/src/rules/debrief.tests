@@ -55,6 +55,13 @@ test "a count that's taken late is blamed on the rise" {
   expect Debrief(replay(:storm, canal, moves)).error(:rising) == 1632 - 1440
 }
 
+test "a sounding that's taken late is blamed on the rise too" {
+  // The sounding at 5 m ends at 1,400 s, when the river is up 9.5 cm. The count starts at 1,415 s,
+  // when it runs at 0.683 m/s. Its strip is 2.5 m wide, and books 0.70 m of depth for 0.60.
+  moves = crossing(List.filled(18, 400), [:middle], 60) + crossing([500], [:middle], 60)
+  expect Debrief(replay(:storm, canal, moves)).accounts[2].error(:rising) == 1195 - 900
+}
+
 test "an eddy's reading that's stretched over open water is blamed on the eddy" {
   river = River { ..canal, eddies: [Patch { center: 500.0, radius: 40.0 }] }
   account = Debrief(replay(:run, river, crossing([500], [:middle], 40))).accounts[1]
