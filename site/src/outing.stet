@@ -49,8 +49,11 @@ pub live can_go_on = @gauging.can_go_on()
 pub live first_mark = @river.near_edge + mark_spacing
 pub live last_mark = @river.far_edge - mark_spacing
 pub live rod_at = (@wanted_at else @gauging.standing_at).clamp(@first_mark, @last_mark)
-pub live station = @booked.notebook.station(@rod_at)
+pub live station = @gauging.notebook.station(@rod_at)
 pub live booked_count = if @station is some(station) { station.count(@height) } else { none }
+
+// Only the meter shows a count that she's still watching.
+pub live meter_count = @booked.notebook.station(@rod_at)?.count(@height)
 
 live count_move = Move.count(@rod_at, @height, @seconds)
 
@@ -128,7 +131,7 @@ task watch_count {
 }
 
 fn advance_count(elapsed: F64) {
-  count = @booked_count else return end_count()
+  count = @meter_count else return end_count()
   progress = min(@count_progress + elapsed / F64(count.seconds), 1.0)
   turns = F64(count.turns)
   if (turns * progress).floor() > (turns * @count_progress).floor() { headset.click() }

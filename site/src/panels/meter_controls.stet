@@ -42,7 +42,7 @@ pub view MeterControls() {
     }
   </button>
   <div class="readout">
-    if outing.booked_count is some(count) {
+    if outing.meter_count is some(count) {
       <Readout count={count} progress={outing.count_progress}/>
     } else {
       <Dial turns={0.0} progress={0.0} direction={:downstream}/>

@@ -9,6 +9,7 @@ test "a count sounds a new station, plays out, and is then booked" {
   tab.click("Sound, then count")
   wait(800ms)
   expect tab.is_visible("0.78 m deep") and text_of(tab, "#counts-left") == "14"
+  expect text_of(tab, "#count") == "Count the turns" and text_of(tab, "#total") == "0.000 m³/s"
   wait(2s)
   expect text_of(tab, "#reading > *") == "94 turns | in 40 s | 0.705 m/s downstream"
   expect text_of(tab, ".limits dd") == "13 | 16:30 | 0.0"
