@@ -97,3 +97,53 @@ test "a worse try at the same river leaves her best stars standing" {
   expect tab.attribute(css(".reach:first-child .stars"), "aria-label") == "1 of 3 stars"
   expect tab.count(role(:img, "0 of 3 stars")) == 4
 }
+
+test "three stars are kept for the kind of river that earned them" {
+  across: List<Int> = [
+    130, 180, 230, 280, 320, 370, 420, 470, 520, 570, 620, 670, 720, 770, 810, 860, 910, 960,
+  ]
+  under_flags = [540, 740, 640, 490]
+  tab = driving.resumed(:bend, 7, crossing(across + under_flags, [:middle], 40))
+  tab.click("Finish, and see the river")
+  expect tab.count(css("#verdict .earned")) == 3
+
+  tab.reload()
+  tab.click("Choose a river")
+  stars = List.filled_by(5, i => tab.count(css(".reach:nth-child({i + 1}) .earned")))
+  expect stars == [0, 3, 0, 0, 0]
+}
+
+test "gauging it again brings back the same river, with an empty notebook" {
+  tab = driving.resumed(:bend, 7, crossing([500], [:middle], 40) + [Move.finish])
+  tab.click("Gauge it again")
+  tab.click("Stretch the tape")
+  expect text_of(tab, ".site") == "Heron Bend · No. 7"
+  expect text_of(tab, ".limits dd") == "22 | 27:00 | 0.0"
+}
+
+// Only the moves are saved, so a change to the rivers would change the readings in people's
+// notebooks. These figures were recorded from the page, to show when that happens.
+test "a visit that's already saved reads as it did on the day" {
+  (kind, figures) = each(
+    ("run", "2.138 | 2.879 | −25.7%"),
+    ("bend", "1.389 | 1.310 | +6.0%"),
+    ("weeds", "1.725 | 2.493 | −30.8%"),
+    ("boulders", "1.327 | 2.029 | −34.6%"),
+    ("storm", "1.949 | 2.196 | −11.2%"),
+  )
+  text = `{"reach":"KIND","number":7,"moves":["stretch_tape",{"sound":400},`
+    + `{"count":[400,"middle",10]},{"sound":600},{"count":[600,"lower",20]},"finish"]}`
+  tab = open_tab("/")
+  tab.store(:local, "stream-gauging.visit", text.replace("KIND", kind))
+  tab.reload()
+  expect text_of(tab, "#verdict dd") == figures
+}
+
+test "a saved visit that can't be read gives way to a new one" {
+  tab = open_tab("/")
+  too_short = `{"reach":"bend","moves":["stretch_tape",{"sound":400},{"count":[400,"middle",0]}]}`
+  tab.store(:local, "stream-gauging.visit", each(`{"reach":`, `{"number":0}`, too_short))
+  tab.reload()
+  tab.click("Stretch the tape")
+  expect text_of(tab, ".site") == "Alder Run · No. 1" and text_of(tab, "#counts-left") == "14"
+}
