@@ -81,6 +81,7 @@ test "Thunder Flats flags a strip of 11%, which the other rivers permit" {
   tab.click("Stretch the tape")
   for at in [200, 300, 350, 400, 500, 600, 700] { driving.count_at(tab, at) }
   expect driving.text_of(tab, "tr:has(.note .flagged) > :nth-child(8)").starts_with("11.")
+  expect driving.text_of(tab, ".level-name") == "10%"
   check_printed_notebook(tab, 10)
 }
 

@@ -13,6 +13,14 @@ test "a station can be worked from the keyboard, even while the slider has the f
   expect tab.has_text(css("tbody"), "in 40 s at 0.8")
 }
 
+test "each height has its own key" {
+  tab = wading()
+  for key in ["2", "6", "8"] {
+    tab.press(key)
+    expect text_of(tab, "[aria-label='Meter height'] [aria-pressed=true]") == "0.{key}"
+  }
+}
+
 test "holding C down spends one count, but holding an arrow keeps her walking" {
   tab = wading()
   tab.key_down("c")

@@ -21,7 +21,9 @@ pub fn Station.count(self, height: Height) -> Count? {
   }
 }
 
-pub spec fn Station.readings(self) -> Int { [@upper, @middle, @lower].count(count => count is not none) }
+pub spec fn Station.readings(self) -> Int {
+  [@upper, @middle, @lower].count(count => count is not none)
+}
 
 // A second count at the same height takes the place of the first.
 pub fn Station.with_count(self, height: Height, count: Count) -> Station {
