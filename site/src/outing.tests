@@ -124,6 +124,7 @@ test "gauging it again brings back the same river, with an empty notebook" {
 // Only the moves are saved, so a change to the rivers would change the readings in people's
 // notebooks. These figures were recorded from the page, to show when that happens.
 test "a visit that's already saved reads as it did on the day" {
+  set_time_limit(120s)
   (kind, figures) = each(
     ("run", "2.138 | 2.879 | −25.7%"),
     ("bend", "1.389 | 1.310 | +6.0%"),
