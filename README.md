@@ -23,26 +23,42 @@ rivers are made for teaching, and aren't a hydraulic model.
 
 ## The rules, and what's proved
 
-These are proved for every notebook, of any calculation that returns an answer.
+These are proved for every gauging, of any calculation that returns an answer.
 
 - **The strips cover the width.** They run from one edge of the water to the other, and each
-  centimeter is in exactly one. Each station that has a count gets a strip.
+  centimeter is in exactly one. Each station that has a count gets a strip, which reaches halfway to
+  its neighbors.
 - **Their flows add up to the total,** exactly. Each is its width × depth × speed, to the nearest
-  liter a second, which is the last digit that's printed.
+  liter a second, which is the last digit that's printed. The speed is the weighted mean of the
+  station's counts.
 - **Upstream flow subtracts.** The total is the downstream strips less the upstream ones, and a
   station whose counts all ran upstream never adds to it.
-- **A strip is flagged just when it carries more than the permitted share,** and the rounded share
-  beside it never seems to say otherwise.
-- **The limits hold.** Each count uses up one of the exercise's, no work goes on past the time to get
-  out, a move that's refused changes nothing, and a finished gauging can't be changed.
-- **The debrief's five errors add up to the whole miss,** to the liter. They're printed as rounded
-  percentages, which may not.
+- **A strip is flagged just when it carries more than its exercise's permitted share.** The share
+  beside it is rounded up, so it never seems to say otherwise.
+- **A move is allowed just when the rules below allow it,** and takes the time that they give. One
+  that's refused changes nothing, and a finished gauging can't be changed.
+- **A reading is booked at the station and height where it was taken.** No move loses or changes
+  another reading, except that a recount replaces the count at its own height.
+- **The limits hold.** You start with all of the exercise's counts, each count uses up one, and the
+  notebook never holds more than you've used. No work goes on past the time to get out.
+- **The debrief's five errors add up to the whole miss** between your total and the true flow, to
+  the liter. They're printed as rounded percentages, which may not.
+- **The stars follow the rule below,** from your notebook's total and flags, and the debrief's errors.
 
-The rest is only tested: which moves are allowed and how long they take, that strips meet halfway
-between stations, the averaging of several heights, that a reading is booked at the right station
-and height, the rivers and their true flow, which cause gets the blame for an error, the stars,
-saving, and what the page prints and draws. A test also checks that a sensible plan earns three
-stars on most of 20 rivers of each kind. No test listens to the meter's clicks.
+The proofs stop at these, which are only tested:
+
+- **The river:** how it's generated, how it rises, its true flow, and what the rod and the meter read
+  in it. So is each exercise's choice of counts, minutes and share. A sensible plan has to earn three
+  stars on most of 20 rivers of each kind.
+- **Which cause gets the blame** for an error, and so the errors that the third star is judged by.
+- **That there's an answer at all.** Tests play generated visits through to the debrief. That a depth
+  isn't negative, that the true flow is positive and that no sum overflows are checked at run time.
+- **Saving:** that each control saves the right move, and that a reload replays them all. A count is
+  saved as it starts, so a reload, a closed tab or a second tab can't give it back. But if the
+  browser loses a save, as it can when it's full or killed, that work is undone, and so is its cost.
+- **What the page prints and draws,** with its advice and its reasons for refusing a move.
+
+No test listens to the meter's clicks.
 
 ## Where the brief was silent
 
@@ -51,11 +67,16 @@ stars on most of 20 rivers of each kind. No test listens to the meter's clicks.
   too. If the total is zero, every strip that carries water is flagged.
 - Real gaugings aim for 5% in a strip. These permit 10 to 15%, to keep an exercise short.
 - The meter's vane gives the direction, so an eddy can be missed but can't be booked backward.
+- The tape goes up first. A station is on one of its 10 cm marks, in the water, and is sounded once,
+  before any count. The meter needs at least 12 cm of water at 0.6, and 25 cm at 0.2 or 0.8.
 - A sounding with no count makes no strip. A second count at one height replaces the first. Counts
   at several heights are averaged, with double weight for 0.6.
 - The clock runs only for work: 15 s to sound, 15 s to set the meter, the count itself, and 5 s for
   each meter waded. Once the river starts to rise, it comes up 12 cm in eight minutes, and work stops.
 - The true flow is the one on arrival. You may finish with flags showing, and try a river again.
+- One star is for a total within 5% of the true flow, and one for a total, other than zero, with no
+  flags. The third takes both, with no cause of error over 2%. Errors are judged as they're printed,
+  to a tenth of a percent.
 
 ## The code
 

@@ -61,6 +61,8 @@ pub fn Gauging.new(reach: Reach, river: River) -> Gauging {
 
 pub fn Gauging.tally(self) -> Tally {
   claim covers(result.lines.map(line => line.strip), @river.near_edge, @river.far_edge)
+
+  // This carries the rest of the notebook's claims through to the tally that the page shows.
   claim result == @notebook.tally(@reach.permitted_percent)
 
   // A strip is judged by this exercise's own permitted share.
