@@ -61,8 +61,7 @@ pub fn Debrief.new(gauging: Gauging) -> Debrief {
   tally = gauging.tally()
   truth = Truth(gauging.river)
   accounts = tally.lines.map(line => account_for(gauging, line, truth))
-  prove accounts.map(account => account.booked) == tally.lines.map(line => line.flow)
-  proof causes_add_up(accounts)
+  proof causes_add_up(accounts, tally.lines, truth)
   proof parts_make_the_whole(truth, tally.lines.map(line => line.strip), near_edge, far_edge)
   Debrief {
     accounts,
@@ -92,11 +91,18 @@ pub proof fn errors_make_the_miss(gauging: Gauging) {
   }
 }
 
-proof fn causes_add_up(accounts: [Account]) {
-  claim explained(accounts)
-    == accounts.sum(account => account.booked) - accounts.sum(account => account.truth.flow)
+proof fn causes_add_up(accounts: [Account], lines: [Line], truth: Truth) {
+  require accounts.size == lines.size
+  require every i, line in lines {
+    accounts[i].booked == line.flow
+      and accounts[i].truth.flow == flow_between(truth, line.strip.from, line.strip.to)
+  }
 
-  if accounts.size > 0 { causes_add_up(accounts[1..]) }
+  claim explained(accounts)
+    == lines.sum(line => line.flow)
+      - lines.map(line => line.strip).sum(strip => flow_between(truth, strip.from, strip.to))
+
+  if accounts.size > 0 { causes_add_up(accounts[1..], lines[1..], truth) }
 }
 
 fn account_for(gauging: Gauging, line: Line, truth: Truth) -> Account {
