@@ -11,6 +11,23 @@ test "a reload keeps the notebook, the clock and her place" {
   expect text_of(tab, "#total") == "2.456 m³/s" and text_of(tab, ".limits dd") == "11 | 13:50 | 0.0"
 }
 
+// A browser that's killed may not have written its `:local` area to disk yet.
+fn kill_and_reopen(tab: BrowserTab) {
+  for key in tab.stored_keys(:local) { tab.store(:local, key, none, is_heard: false) }
+  tab.reload()
+}
+
+test "a browser that's killed loses neither her notebook nor her stars" {
+  tab = three_stations()
+  kill_and_reopen(tab)
+  expect text_of(tab, "#total") == "2.456 m³/s" and text_of(tab, "#counts-left") == "11"
+
+  driving.finish(tab)
+  kill_and_reopen(tab)
+  tab.click("Choose a river")
+  expect tab.count(css(".reach:first-child .earned")) == 1
+}
+
 // She has seen nearly all of a count at 5 m, which will come to 94 turns in 40 s.
 fn late_in_a_count() -> BrowserTab {
   tab = wading()
