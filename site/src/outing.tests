@@ -1,4 +1,4 @@
-import test_tabs { BrowserTab, css, open_tab, role, wait }
+import test_tabs { BrowserTab, TabStorageArea, css, open_tab, role, wait }
 import ./driving { count_at, text_of, three_stations, wading }
 import ./rules/fixtures { crossing }
 
@@ -26,6 +26,18 @@ test "a browser that's killed loses neither her notebook nor her stars" {
   kill_and_reopen(tab)
   tab.click("Choose a river")
   expect tab.count(css(".reach:first-child .earned")) == 1
+}
+
+test "all that the page saves goes to the one area that outlasts a crash" {
+  tab = wading()
+  for control in ["Clicks", "0.2", "10", "Sound the depth", "Count the turns"] {
+    tab.click(control)
+  }
+
+  driving.finish(tab)
+  tab.click("On to Heron Bend")
+  areas: List<TabStorageArea> = [:local, :session, :device, :tab, :unsent]
+  expect areas.filter(area => not tab.stored_keys(area).is_empty()) == [TabStorageArea.unsent]
 }
 
 // She has seen nearly all of a count at 5 m, which will come to 94 turns in 40 s.
