@@ -54,8 +54,9 @@ The proofs stop at these, which are only tested:
 - **That there's an answer at all.** Tests play generated visits through to the debrief. That a depth
   isn't negative, that the true flow is positive and that no sum overflows are checked at run time.
 - **Saving:** that each control saves the right move, and that a reload replays them all. A count is
-  saved as it starts, so a reload, a closed tab or a second tab can't give it back. But if the
-  browser loses a save, as it can when it's full or killed, that work is undone, and so is its cost.
+  saved as it starts, so a reload, a closed tab or a second tab can't give it back. Saves go to the
+  area that Stet restores after a crash. If the browser's storage is full, the page says so and
+  carries on, and a reload then undoes the unsaved work and its cost.
 - **What the page prints and draws,** with its advice and its reasons for refusing a move.
 
 No test listens to the meter's clicks.

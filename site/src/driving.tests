@@ -17,7 +17,7 @@ SavedVisit is Json
 // Opens the page as if she had made these moves on an earlier day.
 pub fn resumed(reach: Reach, number: Int, moves: [Move]) -> BrowserTab {
   tab = open_tab("/")
-  tab.store(:local, "stream-gauging.visit", json.encode(SavedVisit { reach, number, moves }))
+  tab.store(:unsent, "stream-gauging.visit", json.encode(SavedVisit { reach, number, moves }))
   tab.reload()
   tab
 }

@@ -16,7 +16,10 @@ const time_lapse = 25.0
 data Visit { reach: Reach = :run, number: RiverNumber = 1, moves: List<Move> = [] }
 Visit is Json
 
-live saved = storage.slot("stream-gauging.visit", Visit {}, on.outside_change: end_count())
+// Only `:unsent` outlasts a crash. A visit that's in `:local` stands in until there's one there.
+const visit_key = "stream-gauging.visit"
+live earlier = storage.slot(visit_key, Visit {})
+live saved = storage.slot(visit_key, @earlier.value, area: :unsent, on.outside_change: end_count())
 
 // Where the trainee was last sent, which may be past the water's edge.
 var wanted_at: Int? = none

@@ -89,7 +89,7 @@ test "a tab that hasn't heard that the counts are gone shows no reading" {
   tab.click("Sound the depth")
   tab.click("0.2")
   spent = Visit { moves: crossing(List.filled(14, 500), [:middle], 10) }
-  tab.store(:local, "stream-gauging.visit", json.encode(spent), is_heard: false)
+  tab.store(:unsent, "stream-gauging.visit", json.encode(spent), is_heard: false)
   tab.click(css("#count"))
   expect tab.count(css("#reading")) == 0 and text_of(tab, "#counts-left") == "0"
 }
@@ -169,10 +169,27 @@ test "a visit that's already saved reads as it did on the day" {
   expect text_of(tab, "#verdict dd") == figures
 }
 
+test "a notebook and stars that an earlier release saved are carried on from" {
+  tab = open_tab("/")
+  begun = Visit { reach: :bend, number: 7, moves: crossing([500], [:middle], 40) }
+  tab.store(:local, "stream-gauging.visit", json.encode(begun))
+  tab.store(:local, "stream-gauging.records", `{"stars":{"run":2}}`)
+  tab.reload()
+  count_at(tab, 700)
+  tab.reload()
+  expect text_of(tab, ".site") == "Heron Bend · No. 7" and text_of(tab, "#counts-left") == "20"
+
+  driving.finish(tab)
+  kill_and_reopen(tab)
+  tab.click("Choose a river")
+  expect tab.count(css(".reach:first-child .earned")) == 2
+}
+
 test "a saved visit that can't be read gives way to a new one" {
   tab = open_tab("/")
   too_short = `{"reach":"bend","moves":["stretch_tape",{"sound":400},{"count":[400,"middle",0]}]}`
-  tab.store(:local, "stream-gauging.visit", each(`{"reach":`, `{"number":0}`, too_short))
+  area = each(TabStorageArea.local, TabStorageArea.unsent)
+  tab.store(area, "stream-gauging.visit", each(`{"reach":`, `{"number":0}`, too_short))
   tab.reload()
   tab.click("Stretch the tape")
   expect text_of(tab, ".site") == "Alder Run · No. 1" and text_of(tab, "#counts-left") == "14"

@@ -6,7 +6,10 @@ import ./rules/reach { Reach }
 data Records { stars: Map<Text, Int> = Map() }
 Records is Json
 
-live records = storage.slot("stream-gauging.records", Records {})
+// Only `:unsent` outlasts a crash. Stars that are in `:local` are carried over at the first save.
+const records_key = "stream-gauging.records"
+live earlier = storage.slot(records_key, Records {})
+live records = storage.slot(records_key, @earlier.value, area: :unsent)
 
 pub fn best_stars(reach: Reach) -> Int { @records.value.stars.get(reach.name) else 0 }
 
