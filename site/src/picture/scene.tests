@@ -1,4 +1,4 @@
-import test_tabs { css, open_tab, role }
+import test_tabs { BrowserTab, css, open_tab, role }
 import ../driving { number_in, point_at, text_of, wading }
 
 with test_tabs
@@ -84,4 +84,20 @@ test "the uncovered band for 0.6 m/s reaches down as far as the water runs that 
   // At 5 m, that's 62 cm.
   band = tab.attribute(css(".currents [fill='#75c192']"), "d") else ""
   expect band.contains(" 470.2 428.3 ")
+}
+
+// Where the trainee, her rod and its meter are drawn.
+fn poses(tab: BrowserTab) -> List<Text?> {
+  List.filled_by(3, i => tab.attribute(css(":nth-child({i + 1} of .gliding)"), "style"))
+}
+
+test "she and her rod don't show the depth of a place that she hasn't sounded" {
+  // Rivers No. 1 and No. 31 have the same edges, and different beds.
+  drawn = [1, 31].map(number => {
+    tab = driving.resumed(:run, number, [:stretch_tape])
+    tab.type("Place on the tape", "500")
+    poses(tab)
+  })
+
+  expect drawn[0] == drawn[1]
 }
