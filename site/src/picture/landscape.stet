@@ -65,7 +65,7 @@ view Foam(river: River) {
   for i in 0..fleck_count {
     at = F64(river.near_edge)
       + F64(river.far_edge - river.near_edge) * (F64(i) + 0.5) / F64(fleck_count)
-    speed = river.speed(at, 0.0)
+    speed = river.surface_speed(at)
     seconds = 3200.0 / max(speed.abs(), 40.0)
 
     // Steps of the golden ratio scatter the flecks evenly along their way.

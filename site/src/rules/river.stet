@@ -62,13 +62,16 @@ pub fn River.speed(self, at: F64, fraction_down: F64, rise: F64 = 0.0) -> F64 {
   @mean_speed(at, rise) * (power + 1.0) * (1.0 - fraction_down).pow(power)
 }
 
+// The foam shows this to anyone on the bank.
+pub fn River.surface_speed(self, at: F64) -> F64 { @speed(at, 0.0) }
+
 fn River.profile_power(self, at: F64) -> F64 {
   gravel_power + power_added_by_weed * influence(@weeds, at)
 }
 
 // How far down the water runs at least as fast as `speed`, and in the same direction.
 pub fn River.depth_of_speed(self, at: F64, speed: F64) -> F64 {
-  times_as_fast = @speed(at, 0.0) / speed
+  times_as_fast = @surface_speed(at) / speed
   if times_as_fast <= 1.0 { return 0.0 }
   @depth(at) * (1.0 - times_as_fast.pow(-1.0 / @profile_power(at)))
 }
