@@ -70,6 +70,7 @@ No test listens to the meter's clicks.
 - The meter's vane gives the direction, so an eddy can be missed but can't be booked backward.
 - The tape goes up first. A station is on one of its 10 cm marks, in the water, and is sounded once,
   before any count. The meter needs at least 12 cm of water at 0.6, and 25 cm at 0.2 or 0.8.
+- Pointing at a place is free, and shows nothing of its depth. The rod goes down when she sounds it.
 - A sounding with no count makes no strip. A second count at one height replaces the first. Counts
   at several heights are averaged, with double weight for 0.6.
 - The clock runs only for work: 15 s to sound, 15 s to set the meter, the count itself, and 5 s for
@@ -83,6 +84,7 @@ No test listens to the meter's clicks.
 
 In site/src, rules/ has the rules and their claims, with no vars or views. outing.stet has the
 state, picture/ has the drawings, and panels/ has the controls, the notebook and the debrief.
+package.stet lets only rules/ and the debrief's picture call the functions that look under the water.
 
 The page uses Stet's look, icons, dialog, tabs, shortcuts and data table. It leaves out zoomable,
 since a drag in the picture moves the reel or the trainee, and the chart has to stay lined up under

@@ -52,23 +52,24 @@ pub view Scene() {
 
 view AtWork() {
   live river = outing.river
+  live notebook = outing.gauging.notebook
   live rise = outing.gauging.rise()
   live rod_at = if outing.phase == :arriving { idle_rod_at } else { outing.rod_at }
 
   <defs><MurkGradient/></defs>
   <Murk river={@river} rise={@rise}/>
-  <Trainee river={@river} rod_at={@rod_at}/>
+  <Trainee river={@river} notebook={@notebook} rod_at={@rod_at}/>
   <Murk river={@river} rise={@rise} opacity={0.6}/>
   if outing.phase == :wading { <Strips river={@river} lines={outing.tally.lines}/> }
-  <Soundings river={@river} stations={outing.gauging.notebook.stations}/>
-  <Counts river={@river} stations={outing.gauging.notebook.stations}/>
-  <Rod river={@river} at={@rod_at}/>
+  <Soundings river={@river} stations={@notebook.stations}/>
+  <Counts river={@river} stations={@notebook.stations}/>
+  <Rod river={@river} notebook={@notebook} at={@rod_at}/>
   if outing.phase == :wading {
     <Meter
       river={@river}
+      notebook={@notebook}
       at={@rod_at}
       height={outing.height}
-      rise={@rise}
       is_turning={outing.is_counting}
     />
   }

@@ -101,3 +101,16 @@ test "she and her rod don't show the depth of a place that she hasn't sounded" {
 
   expect drawn[0] == drawn[1]
 }
+
+test "a sounding lowers the rod to the bed, with the meter at its height" {
+  tab = wading()
+  tab.type("Place on the tape", "500")
+  tab.click("Sound the depth")
+
+  // The surface is at 310, and 78 cm is 148.2 below it.
+  expect poses(tab) == [
+    some("transform: translate(418.234px, 458.2px);"),
+    some("transform: translate(470.234px, 458.2px);"),
+    some("transform: translate(470.234px, 398.92px);"),
+  ]
+}

@@ -1,19 +1,34 @@
 // The trainee, her wading rod and its meter. Each is drawn at the origin, and glides into place.
+//
+// They go by her soundings, since following the true bed would give it away.
 import ../rules/meter { Height }
+import ../rules/notebook { Notebook }
 import ../rules/river { River }
 import ./frame { bank_top, depth_y, mark_x, tape_at }
 
 const arm_length = 52.0
+const on_the_bank = bank_top - 3.0
 
-fn ground_y(river: River, x: F64) -> F64 {
-  depth = river.depth(tape_at(river, x))
-  if depth > 0.0 { depth_y(depth) } else { bank_top - 3.0 }
+// In centimeters. Until she sounds a place, the rod's foot hangs just under the surface there.
+const knee_deep = 45
+const dipped = 8
+
+fn rod_depth(notebook: Notebook, at: Int) -> F64 { F64(notebook.station(at)?.depth else dipped) }
+
+// She stands as deep as the nearest sounding, but climbs out as she nears a bank.
+fn boots_y(notebook: Notebook, at: F64) -> F64 {
+  from_bank = min(at - F64(notebook.near_edge), F64(notebook.far_edge) - at)
+  if from_bank <= 0.0 { return on_the_bank }
+
+  nearest = notebook.stations.min_by(station => (station.at - at.to_int_clamped()).abs())
+  depth_y(min(F64(nearest?.depth else knee_deep), from_bank))
 }
 
-pub view Trainee(river: River, rod_at: Int) {
+pub view Trainee(river: River, notebook: Notebook, rod_at: Int) {
   live x = mark_x(river, rod_at) - arm_length
+  live y = boots_y(notebook, tape_at(river, @x))
 
-  <g class="gliding" style.transform="translate({@x}px, {ground_y(river, @x)}px)">
+  <g class="gliding" style.transform="translate({@x}px, {@y}px)">
     <path class="far-leg" d="M -8 -122 L -10 -66 L -17 -10 h 12"/>
     <path class="hair" d="M -10 -240 Q -34 -238 -29 -196 Q -16 -206 -12 -222 Z"/>
     <path class="jacket" d="M -17 -194 Q -2 -216 15 -196 L 20 -150 H -21 Z"/>
@@ -29,17 +44,17 @@ pub view Trainee(river: River, rod_at: Int) {
   </g>
 }
 
-pub view Rod(river: River, at: Int) {
-  live x = mark_x(river, at)
+pub view Rod(river: River, notebook: Notebook, at: Int) {
+  live y = if notebook.is_in_water(at) { depth_y(rod_depth(notebook, at)) } else { on_the_bank }
 
-  <g class="gliding" style.transform="translate({@x}px, {ground_y(river, @x)}px)">
+  <g class="gliding" style.transform="translate({mark_x(river, at)}px, {@y}px)">
     <path class="rod" d="M 0 0 V -255 M -8 -1 H 8"/>
     <path class="rod-bands" d="M 0 0 V -255"/>
   </g>
 }
 
-pub view Meter(river: River, at: Int, height: Height, rise: F64, is_turning: Bool) {
-  live y = depth_y(river.depth(F64(at), rise: rise) * height.fraction_down - rise)
+pub view Meter(river: River, notebook: Notebook, at: Int, height: Height, is_turning: Bool) {
+  live y = depth_y(rod_depth(notebook, at) * height.fraction_down)
 
   <g class="gliding" style.transform="translate({mark_x(river, at)}px, {@y}px)">
     <path class="yoke" d="M 20 -10 H 4 V 10 H 20 M 20 -10 V 10 M 4 0 H -14"/>

@@ -203,8 +203,8 @@ pub fn Gauging.play(edit self, move: Move) {
   @clock = ends
 }
 
-// What the meter will read, if this count is the next move. It's private, so that the only way to
-// see a reading is to pay for it.
+// What the meter will read, if this count is the next move. It's private, and package.stet keeps
+// the controls from asking the river, so that a reading has to be paid for.
 fn Gauging.next_count(self, at: Int, height: Height, seconds: CountSeconds) -> Count {
   claim result.seconds == seconds
   claim result.started + seconds == @clock + @cost(:count(at, height, seconds))
