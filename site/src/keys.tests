@@ -1,4 +1,4 @@
-import test_tabs { css, wait }
+import test_tabs { becomes_true, css, wait }
 import ./driving { text_of, wading }
 
 with test_tabs
@@ -38,4 +38,13 @@ test "the keys do nothing while the field guide is open" {
   tab.press("s")
   tab.click("Back to the river")
   expect text_of(tab, "#time-left") == "18:00"
+}
+
+test "an arrow scrolls a notebook that's wider than the window" {
+  tab = driving.three_stations()
+  tab.resize(700, 900)
+  before = tab.bounding_box(css("table")).x
+  tab.press_in(css(".data-table"), "right")
+  expect becomes_true(2s, () => tab.bounding_box(css("table")).x < before)
+  expect text_of(tab, "#rod-at") == "9.00 m"
 }
