@@ -1,5 +1,7 @@
 import test_tabs { becomes_true, css, wait }
 import ./driving { text_of, wading }
+import ./rules/fixtures { crossing }
+import ./rules/gauging { Move }
 
 with test_tabs
 
@@ -47,4 +49,25 @@ test "an arrow scrolls a notebook that's wider than the window" {
   tab.press_in(css(".data-table"), "right")
   expect becomes_true(2s, () => tab.bounding_box(css("table")).x < before)
   expect text_of(tab, "#rod-at") == "9.00 m"
+}
+
+test "the keyboard reaches both ends of the notebook, at any width and any stage" {
+  set_time_limit(120s)
+  width = each(320, 700, 1000)
+  three = crossing([300, 500, 900], [:middle], 40)
+  spent = crossing(List.filled(14, 500), [:middle], 10)
+  tab = driving.resumed(:run, 1, each(three, spent, three + [Move.finish]))
+  tab.resize(width, 900)
+  start = tab.bounding_box(css("table")).x
+
+  tab.focus(css(".finish, .onward .primary"))
+  tab.press("tab")
+  for _ in 0..12 { tab.press("right") }
+  expect becomes_true(2s, () => {
+    table = tab.bounding_box(css("table"))
+    table.x + table.width <= F64(width)
+  })
+
+  for _ in 0..12 { tab.press("left") }
+  expect becomes_true(2s, () => tab.bounding_box(css("table")).x == start)
 }
