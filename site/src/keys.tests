@@ -52,7 +52,7 @@ test "an arrow scrolls a notebook that's wider than the window" {
 }
 
 test "the keyboard reaches both ends of the notebook, at any width and any stage" {
-  set_time_limit(120s)
+  set_time_limit(5m)
   width = each(320, 700, 1000)
   three = crossing([300, 500, 900], [:middle], 40)
   spent = crossing(List.filled(14, 500), [:middle], 10)

@@ -75,7 +75,13 @@ pub view NotebookPage() {
   live table =
     data_table.table(@rows, row => row.station, @columns, data_table.Query { page_size: 50 })
 
-  <section class="paper panel notebook" aria-label="Notebook">
+  // In here the arrows scroll the table, so they're kept from the shortcuts that move the trainee.
+  <section
+    class="paper panel notebook"
+    aria-label="Notebook"
+    on.keydown.left={event.stop_propagation()}
+    on.keydown.right={event.stop_propagation()}
+  >
     <h2>"Notebook"</h2>
     <data_table.Table table={@table} label="Strips" cards={false} class="pin-first">
       view cell(row, field) {
