@@ -1,5 +1,6 @@
 import test_tabs { css, wait }
 import ../driving { count_at, text_of, wading }
+import ../rules/fixtures { crossing }
 
 with test_tabs
 
@@ -82,4 +83,12 @@ test "the meter's clicks are off until they're asked for, and don't change a cou
   count_at(tab, 500)
   expect tab.attribute("Clicks", "aria-pressed") == "true"
     and text_of(tab, "#reading b") == "94 turns"
+}
+
+test "with time to sound but not to count, the button doesn't spend her last seconds" {
+  tab = driving.resumed(:storm, 1, crossing(List.filled(19, 500), [:middle], 60))
+  expect text_of(tab, "#time-left") == "0:39"
+  count_at(tab, 510)
+  expect text_of(tab, "#time-left") == "0:39"
+    and tab.has_text(css("#guidance"), "something quicker")
 }

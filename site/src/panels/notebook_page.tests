@@ -1,5 +1,6 @@
 import test_tabs { BrowserTab, css }
 import ../driving { count_at, text_of, three_stations, wading }
+import ../rules/fixtures { crossing }
 
 with test_tabs
 
@@ -43,4 +44,17 @@ test "a sounding by itself is noted, but makes no strip" {
   tab.click("Sound the depth")
   expect cells(tab, 3) == "1.00–5.40 | 5.40–9.80"
   expect text_of(tab, "#uncounted").ends_with(": 0.49 m deep at 7.00 m.")
+}
+
+test "a link goes once its station has been found too shallow" {
+  tab = driving.resumed(:bend, 1, crossing([110, 1000, 1010], [:middle], 40))
+  tab.click("Try 10.30 m")
+  tab.click(css("#count"))
+  expect tab.has_text(css("#guidance"), "too shallow") and not tab.is_visible("Try 10.30 m")
+}
+
+test "no link leads to a station that she hasn't the time to count" {
+  tab = driving.resumed(:storm, 1, crossing(List.filled(19, 500), [:middle], 60))
+  expect text_of(tab, "#time-left") == "0:39" and tab.is_visible("Needs more stations")
+  expect tab.count(css("tbody button")) == 0
 }
