@@ -5,7 +5,7 @@ import ./headset
 import ./records
 import ./rules/channels { RiverNumber, generate, last_river_number }
 import ./rules/debrief { Debrief }
-import ./rules/gauging { Move, Refusal, mark_spacing, replay }
+import ./rules/gauging { Move, mark_spacing, replay }
 import ./rules/meter { CountSeconds, Height }
 import ./rules/reach { Reach }
 import ./rules/river { nearest }
@@ -59,12 +59,7 @@ pub live booked_count = if @station is some(station) { station.count(@height) } 
 pub live meter_count = @booked.notebook.station(@rod_at)?.count(@height)
 
 live count_move = Move.count(@rod_at, @height, @seconds)
-
-// Counting at a new station sounds it first, so a missing sounding doesn't stand in the way.
-pub live count_refusal: Refusal? = match @gauging.refusal(@count_move) {
-  some(:not_sounded) => @gauging.refusal(:sound(@rod_at))
-  other => other
-}
+pub live count_refusal = @gauging.count_refusal(@rod_at, @height, @seconds)
 
 fn play(move: Move) {
   if @booked.refusal(move) is none { @saved.change(it => it.moves.push(move)) }

@@ -1,7 +1,7 @@
 // The instructor's word on what to do next.
 import ../figures { meters }
 import ../outing
-import ../rules/advice { relief_for }
+import ../rules/advice { station_to_try }
 
 pub view Guidance() {
   live flagged = outing.tally.flagged()
@@ -23,7 +23,9 @@ pub view Guidance() {
       "Work your way across. It takes at least {@fewest} stations to get every strip down to {@permitted}%."
     } else if @flagged > 0 {
       "{@flagged.with_noun("strip carries", "strips carry")} over {@permitted}% of the flow, so you need more stations. "
-      if @heaviest is some(line) and relief_for(line.strip) is some(at) { <TryLink at={at}/> }
+      if @heaviest is some(line) and station_to_try(outing.gauging, line.strip) is some(at) {
+        <TryLink at={at}/>
+      }
     } else {
       "No strip is over its share. Look for gaps that could hide a surprise, and then finish."
     }

@@ -4,7 +4,8 @@ import icons { Icon }
 import extra/data_table { column }
 import ../figures { cubic_meters, meters, meters_per_second, percent }
 import ../outing
-import ../rules/advice { relief_for }
+import ../rules/advice { station_to_try }
+import ../rules/gauging { Gauging }
 import ../rules/meter { Height }
 import ../rules/station { Station }
 import ../rules/tally { Line }
@@ -26,8 +27,9 @@ data Row {
 
 Row is fields.Fields
 
-fn row_for(line: Line, station: Station?) -> Row {
+fn row_for(line: Line, gauging: Gauging) -> Row {
   (strip, vertical) = (line.strip, line.strip.vertical)
+  station = gauging.notebook.station(vertical.at)
   Row {
     station: meters(vertical.at),
     counts: if station is some(metered) { counts_at(metered) } else { "water's edge" },
@@ -39,7 +41,7 @@ fn row_for(line: Line, station: Station?) -> Row {
     share: line.share.map(percent) else "–",
     is_upstream: vertical.speed < 0,
     is_flagged: line.is_flagged,
-    relief: relief_for(strip),
+    relief: station_to_try(gauging, strip),
   }
 }
 
@@ -58,9 +60,7 @@ fn figure(field: Str, label: Str) -> data_table.Column {
 }
 
 pub view NotebookPage() {
-  live rows = outing.tally.lines.map(
-    line => row_for(line, outing.gauging.notebook.station(line.strip.vertical.at))
-  )
+  live rows = outing.tally.lines.map(line => row_for(line, outing.gauging))
   live columns = [
     figure("station", "Station, m"),
     column("counts", "Turns", sortable: false),
@@ -106,9 +106,7 @@ view Note(row: Row) {
     if row.is_upstream { <span class="upstream">"Upstream"</span> }
     if row.is_flagged {
       <span class="flagged"><Icon name={icons.flag}/>"Needs more stations"</span>
-      if outing.can_go_on and row.relief is some(at) {
-        <TryLink at={at}/>
-      }
+      if row.relief is some(at) { <TryLink at={at}/> }
     }
   </span>
 }

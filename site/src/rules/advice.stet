@@ -1,5 +1,13 @@
-import ./gauging { mark_spacing }
+import ./gauging { Gauging, mark_spacing }
 import ./strips { Strip, Vertical }
+
+// The station that the page suggests for a flagged strip.
+pub fn station_to_try(gauging: Gauging, strip: Strip) -> Int? {
+  // She's never sent where she's bound to be refused.
+  claim if result is some(at) { gauging.could_count(at, :middle, 10) }
+
+  if gauging.can_go_on() { relief_for(strip) } else { none }
+}
 
 // Where another station would take the most off a strip, which is halfway across the wider of its
 // two gaps. There's none if its neighbors are on the very next marks.

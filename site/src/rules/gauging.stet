@@ -94,7 +94,7 @@ fn Gauging.wading_seconds(self, to: Int) -> Int {
   (to - @standing_at).abs().ceil_div(wading_centimeters_per_second)
 }
 
-// These two give README.md's rules in its own numbers, and share no limit with the code that they
+// These three give README.md's rules in its own numbers, and share no limit with the code that they
 // judge.
 spec fn Gauging.allows(self, move: Move) -> Bool {
   has_time = @clock + @cost(move) <= 60 * (@reach.steady_minutes + 8)
@@ -121,6 +121,15 @@ spec fn Gauging.cost(self, move: Move) -> Int {
   }
 }
 
+// It allows for sounding the station first, and takes unsounded water to be deep enough.
+pub spec fn Gauging.could_count(self, at: Int, height: Height, seconds: CountSeconds) -> Bool {
+  count = Move.count(at, height, seconds)
+  if @notebook.depth(at) is not none { return @allows(count) }
+
+  has_time = @clock + 15 + @cost(count) <= 60 * (@reach.steady_minutes + 8)
+  @allows(:sound(at)) and has_time and @counts_left > 0
+}
+
 pub fn Gauging.refusal(self, move: Move) -> Refusal? {
   claim (result is none) == @allows(move)
 
@@ -139,6 +148,16 @@ pub fn Gauging.refusal(self, move: Move) -> Refusal? {
   }
 
   if @clock + @duration(move) > @reach.closing_seconds() { :too_late } else { none }
+}
+
+// Counting at a new station sounds it first, so a missing sounding doesn't stand in the way.
+pub fn Gauging.count_refusal(self, at: Int, height: Height, seconds: CountSeconds) -> Refusal? {
+  claim (result is none) == @could_count(at, height, seconds)
+
+  match @refusal(:count(at, height, seconds)) {
+    some(:not_sounded) => @refusal(:sound(at))
+    other => other
+  }
 }
 
 pub fn Gauging.play(edit self, move: Move) {

@@ -98,3 +98,18 @@ test "counts at three heights are all kept, in whatever order they're taken" {
   // The speeds are 0.6 * 1.18 * h^0.18 m/s, where h is 0.8, 0.4 and 0.2 of the way up.
   expect Height.all.filter_map(height => station.count(height)?.turns) == [91, 80, 71]
 }
+
+test "in deep water, a count is offered just when trying it would give a reading" (
+  last: CountSeconds,
+  seconds: CountSeconds,
+) {
+  // This leaves her from 40 s to 90 s.
+  moves = crossing(List.filled(18, 500), [:middle], 60) + [Move.count(500, :middle, last)]
+  gauging = replay(:storm, canal, moves)
+  for at in 200..=800 by 10 {
+    var tried = copy gauging
+    for move in crossing([at], [:middle], seconds) { tried.play(move) }
+    is_offered = gauging.count_refusal(at, :middle, seconds) is none
+    expect is_offered == (tried.counts_left < gauging.counts_left)
+  }
+}
