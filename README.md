@@ -37,6 +37,8 @@ These are proved for every gauging, of any calculation that returns an answer.
   beside it is rounded up, so it never seems to say otherwise.
 - **A move is allowed just when the rules below allow it,** and takes the time that they give. One
   that's refused changes nothing, and a finished gauging can't be changed.
+- **A count is offered just when it could be taken,** along with any sounding that it needs, and no
+  station is suggested where it couldn't. Only water that she hasn't sounded can prove too shallow.
 - **A reading is booked at the station and height where it was taken.** No move loses or changes
   another reading, except that a recount replaces the count at its own height.
 - **The limits hold.** You start with all of the exercise's counts, each count uses up one, and the
@@ -57,7 +59,7 @@ The proofs stop at these, which are only tested:
   saved as it starts, so a reload, a closed tab or a second tab can't give it back. Saves go to the
   area that Stet restores after a crash. If the browser's storage is full, the page says so and
   carries on, and a reload then undoes the unsaved work and its cost.
-- **What the page prints and draws,** with its advice and its reasons for refusing a move.
+- **What the page prints and draws,** with its reasons for refusing a move and its choice of advice.
 
 No test listens to the meter's clicks.
 

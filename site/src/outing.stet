@@ -101,7 +101,7 @@ pub fn set_seconds(chosen: CountSeconds) { @seconds = chosen }
 pub fn start_count() {
   if @is_counting or @count_refusal is not none { return }
 
-  // The sounding may show that it's too shallow, or leave too little time.
+  // The sounding may show that it's too shallow.
   sound()
   if @gauging.refusal(@count_move) is not none { return }
   play(@count_move)

@@ -1,4 +1,5 @@
 import ./gauging { Gauging, mark_spacing }
+import ./meter { shortest_count }
 import ./strips { Strip, Vertical }
 
 // The station that the page suggests for a flagged strip.
@@ -6,7 +7,8 @@ pub fn station_to_try(gauging: Gauging, strip: Strip) -> Int? {
   // She's never sent where she's bound to be refused.
   claim if result is some(at) { gauging.could_count(at, :middle, 10) }
 
-  if gauging.can_go_on() { relief_for(strip) } else { none }
+  at = try relief_for(strip)
+  if gauging.count_refusal(at, :middle, shortest_count) is none { at } else { none }
 }
 
 // Where another station would take the most off a strip, which is halfway across the wider of its

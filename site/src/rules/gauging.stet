@@ -154,10 +154,12 @@ pub fn Gauging.refusal(self, move: Move) -> Refusal? {
 pub fn Gauging.count_refusal(self, at: Int, height: Height, seconds: CountSeconds) -> Refusal? {
   claim (result is none) == @could_count(at, height, seconds)
 
-  match @refusal(:count(at, height, seconds)) {
-    some(:not_sounded) => @refusal(:sound(at))
-    other => other
-  }
+  count = Move.count(at, height, seconds)
+  if @refusal(count) != :not_sounded { return @refusal(count) }
+  if @refusal(:sound(at)) is some(refusal) { return refusal }
+
+  ends = @clock + sounding_seconds + @duration(count)
+  if ends > @reach.closing_seconds() { :too_late } else { none }
 }
 
 pub fn Gauging.play(edit self, move: Move) {
