@@ -23,6 +23,19 @@ test "a double click spends one count" {
   expect text_of(tab, "#counts-left") == "13"
 }
 
+test "a slow double click spends one count, however short" {
+  tab = wading()
+  tab.set_frame_rate(60)
+  tab.click("10")
+  tab.click(css("#count"))
+
+  // Most systems take clicks up to half a second apart as a double click.
+  wait(490ms)
+  tab.click(css("#count"))
+  wait(5s)
+  expect text_of(tab, "#counts-left") == "13"
+}
+
 test "moving on during a count books it where and how it began" {
   tab = wading()
   tab.type("Place on the tape", "500")
