@@ -23,15 +23,18 @@ test "a double click spends one count" {
   expect text_of(tab, "#counts-left") == "13"
 }
 
-test "a slow double click spends one count, however short" {
+test "a slow double press spends one count, of any length, by the button or the key" {
   tab = wading()
   tab.set_frame_rate(60)
-  tab.click("10")
-  tab.click(css("#count"))
+  tab.click("{count_lengths[each(0..count_lengths.size)]}")
+  is_by_key = each(false, true)
+  for _ in 0..2 {
+    if is_by_key { tab.press("c") } else { tab.click(css("#count")) }
 
-  // Most systems take clicks up to half a second apart as a double click.
-  wait(490ms)
-  tab.click(css("#count"))
+    // Most systems take clicks up to half a second apart as a double click.
+    wait(490ms)
+  }
+
   wait(5s)
   expect text_of(tab, "#counts-left") == "13"
 }
