@@ -10,8 +10,10 @@ import ./rules/meter { CountSeconds, Height }
 import ./rules/reach { Reach }
 import ./rules/river { nearest }
 
-// A count plays this many times faster than life.
+// A count plays this many times faster than life, but always outlasts a double click, whose second
+// half would otherwise spend another.
 const time_lapse = 25.0
+const shortest_show_seconds = 0.6
 
 data Visit { reach: Reach = :run, number: RiverNumber = 1, moves: List<Move> = [] }
 Visit is Json
@@ -123,14 +125,15 @@ task watch_count {
   var last_frame = await Window.next_frame()
   loop {
     now = await Window.next_frame()
-    advance_count((now - last_frame) / 1000.0 * time_lapse)
+    advance_count((now - last_frame) / 1000.0)
     last_frame = now
   }
 }
 
 fn advance_count(elapsed: F64) {
   count = @meter_count else return end_count()
-  progress = min(@count_progress + elapsed / F64(count.seconds), 1.0)
+  show_seconds = max(F64(count.seconds) / time_lapse, shortest_show_seconds)
+  progress = min(@count_progress + elapsed / show_seconds, 1.0)
   turns = F64(count.turns)
   if (turns * progress).floor() > (turns * @count_progress).floor() { headset.click() }
   @count_progress = progress
