@@ -54,6 +54,7 @@ pub type Gauging {
 pub fn Gauging.new(reach: Reach, river: River) -> Gauging {
   claim result.counts_left == reach.counts and result.clock == 0
   claim result.phase == :arriving and result.notebook.stations.is_empty()
+  claim result.standing_at == river.near_edge
 
   notebook = Notebook(river.near_edge, river.far_edge)
   Gauging { reach, river, notebook, counts_left: reach.counts, standing_at: river.near_edge }

@@ -59,4 +59,7 @@ pub fn Tally.flagged(self) -> Int {
 
 pub proof fn upstream_subtracts(tally: Tally) {
   claim tally.total == tally.downstream() - tally.upstream()
+
+  // What's subtracted is all of the flow that runs upstream, and nothing else.
+  claim tally.upstream() == tally.lines.sum(line => max(-line.flow, 0))
 }
