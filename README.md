@@ -21,6 +21,22 @@ notebook and best stars are kept in the browser, and are the same in all of its 
 It's written in Stet, whose pages are experimental, and it has only been tried in Chromium. The
 rivers are made for teaching, and aren't a hydraulic model.
 
+## Open questions for the owner
+
+1. **Should luck earn the third star?** Each cause is judged by its net error, so its strips can
+   cancel. With only 10 s counts, a plan gets three stars on 41 to 49% of rivers, against 77 to 95%
+   with 40 s, on the three kinds tried that have time for both. Judging the sizes of the strips'
+   errors would stop that, but needs a new limit.
+2. **Should a wide strip be flagged even if it books little?** Flags go by booked flow, and an edge's
+   strip books none. On Giant's Marbles No. 1, a station every 20 cm up to 6.5 m leaves the last 2.7 m
+   unmeasured and is 19% low, yet has no flags and earns that star. A limit on width would catch it.
+3. **May a new release change a saved notebook?** Only the moves are saved, so retuning the rivers
+   changes its readings. A test shows when that happens. Keeping each old generator would prevent it.
+4. **Should a finished gauging be kept?** Going on to another river drops its notebook and debrief
+   without asking, and only the best stars stay. The page could keep a log.
+5. **What should show the current to someone who asks for reduced motion?** The foam stands still,
+   so only the rocks and swirls hint at it. Streaks could show its speed and direction.
+
 ## The rules, and what's proved
 
 These are proved for every gauging, of any calculation that returns an answer.
@@ -41,8 +57,8 @@ These are proved for every gauging, of any calculation that returns an answer.
   station is suggested where it couldn't. Only water that she hasn't sounded can prove too shallow.
 - **A reading is booked at the station and height where it was taken.** No move loses or changes
   another reading, except that a recount replaces the count at its own height.
-- **The limits hold.** You start with all of the exercise's counts, each count uses up one, and the
-  notebook never holds more than you've used. No work goes on past the time to get out.
+- **The limits hold.** You start at the near edge with all of the exercise's counts, each count uses
+  up one, and the notebook never holds more than you've used. No work goes on past the time to get out.
 - **The debrief's five errors add up to the whole miss** between your total and the true flow, to
   the liter. They're printed as rounded percentages, which may not.
 - **The stars follow the rule below,** from your notebook's total and flags, and the debrief's errors.
@@ -55,13 +71,14 @@ The proofs stop at these, which are only tested:
 - **Which cause gets the blame** for an error, and so the errors that the third star is judged by.
 - **That there's an answer at all.** Tests play generated visits through to the debrief. That a depth
   isn't negative, that the true flow is positive and that no sum overflows are checked at run time.
-- **Saving:** that each control saves the right move, and that a reload replays them all. A count is
-  saved as it starts, so a reload, a closed tab or a second tab can't give it back. Saves go to the
-  area that Stet restores after a crash. If the browser's storage is full, the page says so and
-  carries on, and a reload then undoes the unsaved work and its cost.
+- **Saving:** that each control saves the right move, and that the page plays them all, in order,
+  which it does after each move as well as after a reload. A count is saved as it starts, so a reload,
+  a closed tab or a second tab can't give it back. Saves go to the area that Stet restores after a
+  crash. If the browser's storage is full, the page says so and carries on, and a reload then undoes
+  the unsaved work and its cost.
 - **What the page prints and draws,** with its reasons for refusing a move and its choice of advice.
 
-No test listens to the meter's clicks.
+No test listens to the meter's clicks, or kills a real browser.
 
 ## Where the brief was silent
 

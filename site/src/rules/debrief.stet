@@ -150,7 +150,8 @@ fn reread(river: River, station: Station, rise_at: fn(Int) -> F64) -> Vertical {
   }
 }
 
-// Each goal earns a star. The last can't be won by large errors that happen to cancel each other.
+// Each goal earns a star. The last can't be won by one cause canceling another, though a cause's
+// errors in different strips may cancel.
 pub table Goal | label: Str {
   close        | "Within 5% of the true flow"
   unflagged    | "No strip over its share"
