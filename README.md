@@ -13,6 +13,9 @@ only so many counts of the meter, and the water is too cloudy to see the bed.
 There are five kinds of river, with 9,999 of each. The page's field guide lists the keys. Your
 notebook and best stars are kept in the browser, and are the same in all of its tabs.
 
+A numbered river never changes between releases. Only one notebook is kept, so going on to another
+river drops a finished notebook and its debrief without asking, and only the best stars stay.
+
     stet run --watch    # serves the page, and needs Node 22.15 or later
     stet test           # runs the tests, some of which need Chromium
     stet prove          # proves the claims
@@ -30,11 +33,7 @@ rivers are made for teaching, and aren't a hydraulic model.
 2. **Should a wide strip be flagged even if it books little?** Flags go by booked flow, and an edge's
    strip books none. On Giant's Marbles No. 1, a station every 20 cm up to 6.5 m leaves the last 2.7 m
    unmeasured and is 19% low, yet has no flags and earns that star. A limit on width would catch it.
-3. **May a new release change a saved notebook?** Only the moves are saved, so retuning the rivers
-   changes its readings. A test shows when that happens. Keeping each old generator would prevent it.
-4. **Should a finished gauging be kept?** Going on to another river drops its notebook and debrief
-   without asking, and only the best stars stay. The page could keep a log.
-5. **What should show the current to someone who asks for reduced motion?** The foam stands still,
+3. **What should show the current to someone who asks for reduced motion?** The foam stands still,
    so only the rocks and swirls hint at it. Streaks could show its speed and direction.
 
 ## The rules, and what's proved
@@ -67,7 +66,7 @@ The proofs stop at these, which are only tested:
 
 - **The river:** how it's generated, how it rises, its true flow, and what the rod and the meter read
   in it. So is each exercise's choice of counts, minutes and share. A sensible plan has to earn three
-  stars on most of 20 rivers of each kind.
+  stars on most of 20 rivers of each kind, and a checksum pins a sounding and a count in every river.
 - **Which cause gets the blame** for an error, and so the errors that the third star is judged by.
 - **That there's an answer at all.** Tests play generated visits through to the debrief. That a depth
   isn't negative, that the true flow is positive and that no sum overflows are checked at run time.

@@ -1,4 +1,5 @@
 import math
+import ./meter
 
 fn marks(river: River) -> List<F64> {
   List.filled_by(
@@ -75,4 +76,28 @@ test "a speed is found at the depth where the meter would read it" (
     expect (river.depth_of_speed(at, speed) - 0.8 * river.depth(at)).abs() < 0.001
     expect river.depth_of_speed(at, -speed) == 0.0
   }
+}
+
+// Only the moves are saved, and friends share a river by its number. If this fails, put the rivers
+// back, and don't record new sums.
+test "a numbered river never changes between releases" {
+  set_time_limit(120s)
+  (reach, recorded) = each(
+    (Reach.run, 912679399),
+    (Reach.bend, 925991116),
+    (Reach.weeds, 201837152),
+    (Reach.boulders, 103268041),
+    (Reach.storm, 907501246),
+  )
+  var sum = 0
+  for number in 1..=last_river_number {
+    river = generate(reach, number)
+    at = river.near_edge + 10 * (1 + number % 74)
+    count = river.count(at, meter.Height.all[number % 3], number % 1000, 10 + number % 51)
+    for reading in [river.near_edge, river.far_edge, river.sound(at), count.speed()] {
+      sum = (31 * sum + reading).floor_mod(1_000_000_007)
+    }
+  }
+
+  expect sum == recorded
 }
