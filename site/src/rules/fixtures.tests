@@ -21,3 +21,8 @@ pub fn crossing(marks: [Int], heights: [Height], seconds: CountSeconds) -> List<
 
   moves
 }
+
+// Stretches the tape, and counts once at 0.6 on evenly spaced marks.
+pub fn even_crossing(first: Int, last: Int, step: Int, seconds: CountSeconds) -> List<Move> {
+  crossing(List.filled_by((last - first) / step + 1, i => first + step * i), [:middle], seconds)
+}
