@@ -200,6 +200,19 @@ pub fn Debrief.stars(self) -> Int {
   Goal.all.count(goal => @meets(goal))
 }
 
+// However well the rest went, leaving over a sixth of the water with no count earns a star at most.
+pub proof fn unmeasured_water_costs_two_stars(gauging: Gauging, from: Int, to: Int) {
+  spec river = gauging.river
+
+  require river.near_edge <= from and to <= river.far_edge
+  require 6 * (to - from) > river.far_edge - river.near_edge
+  require every station in gauging.notebook.stations {
+    not (station.is_metered() and from < station.at < to)
+  }
+
+  claim if Debrief(gauging) returns debrief { debrief.stars() <= 1 }
+}
+
 pub fn Debrief.largest_cause(self) -> Cause {
   Cause.all.max_by(cause => @error(cause).abs()) else panic("there are five causes")
 }
