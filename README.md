@@ -6,7 +6,8 @@ only so many counts of the meter, and the water is too cloudy to see the bed.
 1. Stretch the tape, with the button or by dragging the reel to the far bank.
 2. Click the river to choose a station, and sound its depth. The foam shows fast water and eddies.
 3. Hold the meter at 0.2, 0.6 or 0.8 of the depth, and count its turns for 10 to 60 seconds. The
-   notebook makes each station a strip, and flags those that carry too much of the river.
+   notebook makes each station a strip, flags those that carry too much of the river, and lists
+   the wide gaps between your counts.
 4. Finish. The debrief uncovers the true bed and currents, and splits your error, strip by strip,
    among wide spacing, eddies, short counts, meter height and the rising river.
 
@@ -30,10 +31,7 @@ rivers are made for teaching, and aren't a hydraulic model.
    cancel. With only 10 s counts, a plan gets three stars on 41 to 49% of rivers, against 77 to 95%
    with 40 s, on the three kinds tried that have time for both. Judging the sizes of the strips'
    errors would stop that, but needs a new limit.
-2. **Should a wide strip be flagged even if it books little?** Flags go by booked flow, and an edge's
-   strip books none. On Giant's Marbles No. 1, a station every 20 cm up to 6.5 m leaves the last 2.7 m
-   unmeasured and is 19% low, yet has no flags and earns that star. A limit on width would catch it.
-3. **What should show the current to someone who asks for reduced motion?** The foam stands still,
+2. **What should show the current to someone who asks for reduced motion?** The foam stands still,
    so only the rocks and swirls hint at it. Streaks could show its speed and direction.
 
 ## The rules, and what's proved
@@ -50,6 +48,9 @@ These are proved for every gauging, of any calculation that returns an answer.
   station whose counts all ran upstream never adds to it.
 - **A strip is flagged just when it carries more than its exercise's permitted share.** The share
   beside it is rounded up, so it never seems to say otherwise.
+- **A gap is listed just when it's wider than a sixth of the water,** in the tape's order. Its link
+  is to the mark at its middle, just when a count could be taken there.
+- **Leaving over a sixth of the water with no count earns one star at most,** wherever that is.
 - **A move is allowed just when the rules below allow it,** and takes the time that they give. One
   that's refused changes nothing, and a finished gauging can't be changed.
 - **A count is offered just when it could be taken,** along with any sounding that it needs, and no
@@ -60,7 +61,8 @@ These are proved for every gauging, of any calculation that returns an answer.
   up one, and the notebook never holds more than you've used. No work goes on past the time to get out.
 - **The debrief's five errors add up to the whole miss** between your total and the true flow, to
   the liter. They're printed as rounded percentages, which may not.
-- **The stars follow the rule below,** from your notebook's total and flags, and the debrief's errors.
+- **The stars follow the rule below,** from your notebook's total, flags and gaps, and the debrief's
+  errors.
 
 The proofs stop at these, which are only tested:
 
@@ -94,9 +96,20 @@ No test listens to the meter's clicks, or kills a real browser.
 - The clock runs only for work: 15 s to sound, 15 s to set the meter, the count itself, and 5 s for
   each meter waded. Once the river starts to rise, it comes up 12 cm in eight minutes, and work stops.
 - The true flow is the one on arrival. You may finish with flags showing, and try a river again.
+
+## Gaps and stars
+
+- A gap runs between neighboring stations that have counts, or between one and the water's edge. A
+  sounding alone doesn't end it. It's wide if it's more than a sixth of the water's width.
+- Once there's a count, the notebook lists each wide gap, in the debrief too. Its "Try" link goes to
+  the mark at its middle, rounded toward the near bank.
+- Where the advice would say that no strip is over its share, it names the widest gap instead. In a
+  tie, that's the one nearest the near bank.
+- A wide gap isn't a flag, and changes no share. Finishing with either asks first, if you could still
+  take a count.
 - One star is for a total within 5% of the true flow, and one for a total, other than zero, with no
-  flags. The third takes both, with no cause of error over 2%. Errors are judged as they're printed,
-  to a tenth of a percent.
+  flags and no wide gap. The third takes both, with no cause of error over 2%. Errors are judged as
+  they're printed, to a tenth of a percent.
 
 ## The code
 

@@ -9,6 +9,8 @@ fn decimal(units: Int, places: Int) -> Text {
 
 pub fn meters(centimeters: Int) -> Text { decimal(centimeters, 2) }
 
+pub fn span(from: Int, to: Int) -> Text { "{meters(from)}–{meters(to)}" }
+
 pub fn meters_per_second(millimeters: Int) -> Text { decimal(millimeters, 3) }
 
 pub fn cubic_meters(liters: Int) -> Text { decimal(liters, 3) }

@@ -48,6 +48,7 @@ pub live gauging = if @is_counting {
 
 pub live phase = @gauging.phase
 pub live tally = @gauging.tally()
+pub live wide_gaps = @gauging.notebook.wide_gaps()
 pub live has_unfinished_work = @phase == :wading and not @gauging.notebook.stations.is_empty()
 pub live can_go_on = @gauging.can_go_on()
 

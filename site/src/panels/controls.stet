@@ -42,8 +42,17 @@ fn loose_end() -> Text? {
     return "You haven't taken any counts yet."
   }
 
-  if outing.tally.flagged() == 0 { return none }
-  "{outing.tally.flagged().with_noun("strip still needs", "strips still need")} more stations."
+  (flagged, wide) = (outing.tally.flagged(), outing.wide_gaps.size)
+  var sentences = List<Text>()
+  if flagged > 0 {
+    sentences.push("{flagged.with_noun("strip still needs", "strips still need")} more stations.")
+  }
+
+  if wide > 0 {
+    sentences.push("{wide.with_noun("wide gap still needs", "wide gaps still need")} a count.")
+  }
+
+  if sentences.is_empty() { none } else { sentences.join(" ") }
 }
 
 view Limits() {

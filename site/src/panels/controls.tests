@@ -6,7 +6,7 @@ with test_tabs
 test "finishing with flags asks first, and the bed stays hidden until she's sure" {
   tab = three_stations()
   tab.click("Finish, and see the river")
-  expect tab.is_visible("2 strips still need more stations.")
+  expect tab.is_visible("2 strips still need more stations. 3 wide gaps still need a count.")
   tab.click("Keep wading")
   expect tab.count(css(".true-bed")) == 0
 

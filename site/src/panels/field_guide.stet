@@ -11,7 +11,8 @@ pub view FieldGuide() {
       <h3><Icon name={icons.ruler}/>"Place your stations"</h3>
       <p>
         "Each one speaks for the water halfway to its neighbors, so crowd them where it's deep and fast. "
-        "A sounding costs a little time, but no count."
+        "Leave no wide gap, where over a sixth of the water's width has no count. "
+        "A sounding costs a little time and no count, but doesn't end a gap."
       </p>
     </div>
     <div>
@@ -31,8 +32,8 @@ pub view FieldGuide() {
     <div>
       <h3><Icon name={icons.star}/>"Earn three stars"</h3>
       <p>
-        "Get within 5% of the true flow, and leave no strip flagged. For the third, also keep each "
-        "cause of error within 2%."
+        "Get within 5% of the true flow, and leave no strip flagged and no wide gap. For the third, "
+        "also keep each cause of error within 2%."
       </p>
     </div>
   </div>

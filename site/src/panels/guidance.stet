@@ -1,7 +1,8 @@
 // The instructor's word on what to do next.
-import ../figures { meters }
+import ../figures { meters, span }
 import ../outing
-import ../rules/advice { station_to_try }
+import ../rules/advice { station_in_gap, station_to_try }
+import ../rules/gaps { widest }
 
 pub view Guidance() {
   live flagged = outing.tally.flagged()
@@ -26,6 +27,9 @@ pub view Guidance() {
       if @heaviest is some(line) and station_to_try(outing.gauging, line.strip) is some(at) {
         <TryLink at={at}/>
       }
+    } else if widest(outing.wide_gaps) is some(gap) {
+      "The widest gap, {span(gap.from, gap.to)} m, leaves over a sixth of the water with no count. "
+      if station_in_gap(outing.gauging, gap) is some(at) { <TryLink at={at}/> }
     } else {
       "No strip is over its share. Look for gaps that could hide a surprise, and then finish."
     }

@@ -2,6 +2,8 @@
 .notebook :global(td), .notebook :global(th) { white-space: nowrap }
 .note { display: flex; align-items: center; gap: .75rem }
 .flagged { display: inline-flex; align-items: center; gap: .3rem }
+#gaps ul { display: flex; flex-wrap: wrap; gap: .25rem 2rem; margin: .25rem 0 0; padding: 0; list-style: none }
+#gaps li { display: flex; align-items: baseline; gap: .75rem; margin: 0 }
 #sum { text-align: end; font-size: 1.05rem; font-variant-numeric: tabular-nums }
 #sum b { border-bottom: 3px double; white-space: nowrap }
 

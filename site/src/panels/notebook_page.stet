@@ -2,9 +2,9 @@
 import fields
 import icons { Icon }
 import extra/data_table { column }
-import ../figures { cubic_meters, meters, meters_per_second, percent }
+import ../figures { cubic_meters, meters, meters_per_second, percent, span }
 import ../outing
-import ../rules/advice { station_to_try }
+import ../rules/advice { station_in_gap, station_to_try }
 import ../rules/gauging { Gauging }
 import ../rules/meter { Height }
 import ../rules/station { Station }
@@ -33,7 +33,7 @@ fn row_for(line: Line, gauging: Gauging) -> Row {
   Row {
     station: meters(vertical.at),
     counts: if station is some(metered) { counts_at(metered) } else { "water's edge" },
-    span: "{meters(strip.from)}–{meters(strip.to)}",
+    span: span(strip.from, strip.to),
     width: meters(strip.width()),
     depth: meters(vertical.depth),
     speed: meters_per_second(vertical.speed),
@@ -93,6 +93,7 @@ pub view NotebookPage() {
         }
       }
     </data_table.Table>
+    if not outing.wide_gaps.is_empty() { <WideGaps/> }
     <Uncounted/>
     <p id="sum">
       "{cubic_meters(outing.tally.downstream())} downstream − {cubic_meters(outing.tally.upstream())} upstream = "
@@ -109,6 +110,20 @@ view Note(row: Row) {
       if row.relief is some(at) { <TryLink at={at}/> }
     }
   </span>
+}
+
+view WideGaps() {
+  <div id="gaps" class="aside">
+    <p>"Wide gaps, where over a sixth of the water's width has no count:"</p>
+    <ul>
+      for gap in outing.wide_gaps key gap.from {
+        <li>
+          <b>"{span(gap.from, gap.to)} m"</b>
+          if station_in_gap(outing.gauging, gap) is some(at) { <TryLink at={at}/> }
+        </li>
+      }
+    </ul>
+  </div>
 }
 
 view Uncounted() {

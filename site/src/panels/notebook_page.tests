@@ -24,7 +24,7 @@ test "each line multiplies out, and the lines add up to the total" {
 test "a strip over its share is flagged, and its link leads to a station that relieves it" {
   tab = three_stations()
   expect text_of(tab, "tr:has(.flagged) > :first-child") == "3.00 | 5.00"
-  tab.click("Try 7.00 m")
+  tab.click(css("tbody button", text: "Try 7.00 m"))
   expect text_of(tab, "#rod-at") == "7.00 m" and tab.is_focused(css("#count"))
 }
 

@@ -1,3 +1,4 @@
+import ./gaps { Gap }
 import ./gauging { Gauging, mark_spacing }
 import ./meter { shortest_count }
 import ./strips { Strip, Vertical }
@@ -7,7 +8,22 @@ pub fn station_to_try(gauging: Gauging, strip: Strip) -> Int? {
   // She's never sent where she's bound to be refused.
   claim if result is some(at) { gauging.could_count(at, :middle, 10) }
 
-  at = try relief_for(strip)
+  offered(gauging, try relief_for(strip))
+}
+
+// The station that the page suggests for a wide gap.
+pub fn station_in_gap(gauging: Gauging, gap: Gap) -> Int? {
+  require 0 <= gap.from <= gap.to
+
+  // It's the last mark that isn't past the gap's middle, just when she could count there.
+  spec mark = (gap.from + gap.to) / 20 * 10
+  claim result == if gauging.could_count(mark, :middle, 10) { some(mark) } else { none }
+
+  middle = (gap.from + gap.to) / 2
+  offered(gauging, middle - middle % mark_spacing)
+}
+
+fn offered(gauging: Gauging, at: Int) -> Int? {
   if gauging.count_refusal(at, :middle, shortest_count) is none { at } else { none }
 }
 

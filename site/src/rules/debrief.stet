@@ -4,6 +4,7 @@
 // the real limitations at a time. The change at each step is the error that's due to that cause.
 import ./gauging { Gauging }
 import ./meter { Height }
+import ./notebook { no_counts_make_no_total, unmeasured_water_is_listed }
 import ./river { River, nearest }
 import ./rounding { divide_rounded }
 import ./station { Station, mean_speed }
@@ -42,7 +43,13 @@ pub fn Account.error(self, cause: Cause) -> Int {
   }
 }
 
-pub data Debrief { accounts: List<Account>, truth: Water, reported: Int, flagged: Int }
+pub data Debrief {
+  accounts: List<Account>,
+  truth: Water,
+  reported: Int,
+  flagged: Int,
+  wide_gaps: Int,
+}
 
 pub fn Debrief.error(self, cause: Cause) -> Int { @accounts.sum(account => account.error(cause)) }
 
@@ -52,8 +59,9 @@ pub fn Debrief.new(gauging: Gauging) -> Debrief {
   // The five causes account for the whole miss, to the liter.
   claim explained(result.accounts) == result.reported - result.truth.flow
 
-  // It judges the notebook's own total and flags, against the whole river.
+  // It judges the notebook's own total, flags and gaps, against the whole river.
   claim result.reported == gauging.tally().total and result.flagged == gauging.tally().flagged()
+  claim result.wide_gaps == gauging.notebook.wide_gaps().size
   claim result.truth.flow
     == flow_between(Truth(gauging.river), gauging.river.near_edge, gauging.river.far_edge)
 
@@ -68,6 +76,7 @@ pub fn Debrief.new(gauging: Gauging) -> Debrief {
     truth: truth.between(near_edge, far_edge),
     reported: tally.total,
     flagged: tally.flagged(),
+    wide_gaps: gauging.notebook.wide_gaps().size,
   }
 }
 
@@ -154,7 +163,7 @@ fn reread(river: River, station: Station, rise_at: fn(Int) -> F64) -> Vertical {
 // errors in different strips may cancel.
 pub table Goal | label: Str {
   close        | "Within 5% of the true flow"
-  unflagged    | "No strip over its share"
+  covered      | "No strip over its share, and no wide gap"
   careful      | "Both, with no cause of error over 2%"
 }
 
@@ -168,20 +177,20 @@ spec fn Debrief.has_only_small_errors(self) -> Bool {
   every cause: Cause { 10_000 * @error(cause).abs() < 205 * @truth.flow }
 }
 
-spec fn Debrief.is_unflagged(self) -> Bool { @flagged == 0 and @reported != 0 }
+spec fn Debrief.is_covered(self) -> Bool { @flagged == 0 and @wide_gaps == 0 and @reported != 0 }
 
 pub fn Debrief.meets(self, goal: Goal) -> Bool {
   claim result == match goal {
     :close => @is_close()
-    :unflagged => @is_unflagged()
-    :careful => @is_close() and @is_unflagged() and @has_only_small_errors()
+    :covered => @is_covered()
+    :careful => @is_close() and @is_covered() and @has_only_small_errors()
   }
 
   match goal {
     :close => @is_within(@miss(), 5)
-    :unflagged => @flagged == 0 and @reported != 0
+    :covered => @flagged == 0 and @wide_gaps == 0 and @reported != 0
     :careful =>
-      @meets(:close) and @meets(:unflagged) and Cause.all.all(cause => @is_within(@error(cause), 2))
+      @meets(:close) and @meets(:covered) and Cause.all.all(cause => @is_within(@error(cause), 2))
   }
 }
 
@@ -191,7 +200,7 @@ fn Debrief.is_within(self, error: Int, percent: Int) -> Bool {
 }
 
 pub fn Debrief.stars(self) -> Int {
-  claim result == match (@is_close(), @is_unflagged()) {
+  claim result == match (@is_close(), @is_covered()) {
     (true, true) => if @has_only_small_errors() { 3 } else { 2 }
     (false, false) => 0
     else => 1
@@ -211,6 +220,12 @@ pub proof fn unmeasured_water_costs_two_stars(gauging: Gauging, from: Int, to: I
   }
 
   claim if Debrief(gauging) returns debrief { debrief.stars() <= 1 }
+
+  if gauging.notebook.has_counts() {
+    unmeasured_water_is_listed(gauging.notebook, from, to)
+  } else {
+    no_counts_make_no_total(gauging.notebook, gauging.reach.permitted_percent)
+  }
 }
 
 pub fn Debrief.largest_cause(self) -> Cause {

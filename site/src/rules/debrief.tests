@@ -70,7 +70,14 @@ test "an eddy's reading that's stretched over open water is blamed on the eddy" 
 }
 
 test "a miss that prints as 5.0% is within 5%" {
-  debrief = Debrief { accounts: [], truth: Water { flow: 10_000 }, reported: 9496, flagged: 0 }
+  debrief = Debrief {
+    accounts: [],
+    truth: Water { flow: 10_000 },
+    reported: 9496,
+    flagged: 0,
+    wide_gaps: 0,
+  }
+
   expect debrief.meets(:close) and not Debrief { ..debrief, reported: 9495 }.meets(:close)
 }
 
@@ -88,7 +95,13 @@ fn missed_by(error: Int, cause: Cause) -> Debrief {
     rising: due_to[4],
   }
 
-  Debrief { accounts: [account], truth: account.truth, reported: account.booked, flagged: 0 }
+  Debrief {
+    accounts: [account],
+    truth: account.truth,
+    reported: account.booked,
+    flagged: 0,
+    wide_gaps: 0,
+  }
 }
 
 test "any cause may print as 2.0% either way, and 2.1% costs the third star" {
@@ -98,6 +111,7 @@ test "any cause may print as 2.0% either way, and 2.1% costs the third star" {
   expect missed_by(205 * sign, cause).stars() == 2
 }
 
-test "one flag costs two stars, however good the total" {
+test "one flag or one wide gap costs two stars, however good the total" {
   expect Debrief { ..missed_by(0, :spacing), flagged: 1 }.stars() == 1
+  expect Debrief { ..missed_by(0, :spacing), wide_gaps: 1 }.stars() == 1
 }

@@ -1,4 +1,5 @@
 // The trainee's notebook, which holds the water's edges and her stations in order along the tape.
+import ./gaps { Gap }
 import ./meter { Count, Height }
 import ./station { Station }
 import ./strips { Vertical, covers, meet_halfway }
@@ -88,4 +89,109 @@ pub fn Notebook.tally(self, permitted_percent: Int) -> Tally {
   }
 
   Tally(strips.cut(@verticals()), permitted_percent)
+}
+
+// A gap runs between neighboring stations that have counts, or between one and the water's edge.
+spec fn Notebook.is_gap(self, gap: Gap) -> Bool {
+  gap.from < gap.to
+    and (gap.from == @near_edge or @has_count_at(gap.from))
+    and (gap.to == @far_edge or @has_count_at(gap.to))
+    and (@has_count_at(gap.from) or @has_count_at(gap.to))
+    and every station in @stations {
+      not (station.is_metered() and gap.from < station.at < gap.to)
+    }
+}
+
+pub spec fn Notebook.has_counts(self) -> Bool {
+  any station in @stations { station.is_metered() }
+}
+
+spec fn Notebook.has_count_at(self, at: Int) -> Bool {
+  any station in @stations { station.at == at and station.is_metered() }
+}
+
+fn Notebook.gaps(self) -> List<Gap> {
+  claim every gap: Gap { result.has(gap) == @is_gap(gap) }
+  claim every later in 0..result.size {
+    every earlier in 0..later { result[earlier].to <= result[later].from }
+  }
+
+  // Once there's a count, all of the water is in some gap.
+  claim if @has_counts() {
+    every mark in @near_edge..@far_edge {
+      any gap in result { gap.from <= mark < gap.to }
+    }
+  }
+
+  var found = List<Gap>(), from = @near_edge
+  for i, station in @stations {
+    invariant from == @near_edge or @has_count_at(from)
+    invariant found.is_empty() == (from == @near_edge)
+    invariant every j in 0..i {
+      if @stations[j].is_metered() { @stations[j].at <= from }
+    }
+
+    invariant every j in i..@stations.size { from < @stations[j].at }
+    invariant every gap in found { @is_gap(gap) and gap.to <= from }
+    invariant every gap: Gap {
+      if @is_gap(gap) and gap.to <= from { found.has(gap) }
+    }
+
+    invariant every later in 0..found.size {
+      every earlier in 0..later { found[earlier].to <= found[later].from }
+    }
+
+    invariant every mark in @near_edge..from {
+      any gap in found { gap.from <= mark < gap.to }
+    }
+
+    if not station.is_metered() { continue }
+    found.push(Gap { from, to: station.at })
+    from = station.at
+  }
+
+  if not found.is_empty() { found.push(Gap { from, to: @far_edge }) }
+  found
+}
+
+pub fn Notebook.wide_gaps(self) -> List<Gap> {
+  claim every gap: Gap {
+    result.has(gap) == (@is_gap(gap) and 6 * (gap.to - gap.from) > @far_edge - @near_edge)
+  }
+
+  claim every i in 1..result.size { result[i - 1].to <= result[i].from }
+
+  @gaps().filter(gap => 6 * gap.width() > @far_edge - @near_edge)
+}
+
+// Over a sixth of the water can't go unmeasured without a warning.
+pub proof fn unmeasured_water_is_listed(notebook: Notebook, from: Int, to: Int) {
+  require notebook.near_edge <= from and to <= notebook.far_edge
+  require 6 * (to - from) > notebook.far_edge - notebook.near_edge
+  require every station in notebook.stations {
+    not (station.is_metered() and from < station.at < to)
+  }
+
+  claim if notebook.has_counts() and notebook.wide_gaps() returns listed {
+    any gap in listed { gap.from <= from and to <= gap.to }
+  }
+
+  if notebook.has_counts() and notebook.gaps() returns all {
+    prove any gap in all { gap.from <= from < gap.to }
+    prove every gap in all {
+      if gap.from <= from < gap.to { notebook.is_gap(gap) and to <= gap.to }
+    }
+  }
+}
+
+pub proof fn no_counts_make_no_total(notebook: Notebook, permitted_percent: Int) {
+  require not notebook.has_counts()
+  claim if notebook.tally(permitted_percent) returns tally { tally.total == 0 }
+
+  proof filter_none(notebook.stations, station => station.is_metered())
+
+  if notebook.tally(permitted_percent) returns tally {
+    prove tally.lines.size == 2
+    prove tally.lines[0].strip.vertical.speed == 0 and tally.lines[1].strip.vertical.speed == 0
+  }
 }
