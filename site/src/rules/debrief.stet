@@ -228,6 +228,15 @@ pub proof fn unmeasured_water_costs_two_stars(gauging: Gauging, from: Int, to: I
   }
 }
 
+// Short counts can't earn the third star by canceling. This gives README.md's limits in its own
+// numbers, as they're printed.
+pub proof fn scatter_costs_the_third_star(gauging: Gauging) {
+  spec limit = if gauging.reach == :storm { 1205 } else { 505 }
+  claim if Debrief(gauging) returns debrief and debrief.stars() == 3 {
+    10_000 * debrief.accounts.sum(account => account.counts.abs()) < limit * debrief.truth.flow
+  }
+}
+
 pub fn Debrief.largest_cause(self) -> Cause {
   Cause.all.max_by(cause => @error(cause).abs()) else panic("there are five causes")
 }

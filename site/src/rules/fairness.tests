@@ -52,3 +52,12 @@ test "the mistake that an exercise warns of seldom earns them" {
   expect wins(:boulders, Plan { stations: 10 }) <= few
   expect wins(:storm, Plan { stations: 17, seconds: 60 }) <= few
 }
+
+test "a sensible plan seldom earns them with 10 s counts, on any kind of river" {
+  few = rivers_tried / 4
+  expect wins(:run, Plan { stations: 12, seconds: 10 }) <= few
+  expect wins(:bend, Plan { stations: 18, seconds: 10 }) <= few
+  expect wins(:weeds, Plan { stations: 11, heights: [:upper, :lower], seconds: 10 }) <= few
+  expect wins(:boulders, Plan { stations: 24, seconds: 10 }) <= few
+  expect wins(:storm, Plan { stations: 17, seconds: 10 }) <= few
+}
