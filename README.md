@@ -27,11 +27,7 @@ rivers are made for teaching, and aren't a hydraulic model.
 
 ## Open questions for the owner
 
-1. **Should luck earn the third star?** Each cause is judged by its net error, so its strips can
-   cancel. With only 10 s counts, a plan gets three stars on 41 to 49% of rivers, against 77 to 95%
-   with 40 s, on the three kinds tried that have time for both. Judging the sizes of the strips'
-   errors would stop that, but needs a new limit.
-2. **What should show the current to someone who asks for reduced motion?** The foam stands still,
+1. **What should show the current to someone who asks for reduced motion?** The foam stands still,
    so only the rocks and swirls hint at it. Streaks could show its speed and direction.
 
 ## The rules, and what's proved
@@ -62,14 +58,16 @@ These are proved for every gauging, of any calculation that returns an answer.
 - **The debrief's five errors add up to the whole miss** between your total and the true flow, to
   the liter. They're printed as rounded percentages, which may not.
 - **The stars follow the rule below,** from your notebook's total, flags and gaps, and the debrief's
-  errors.
+  errors. No gauging earns three with a scatter over its limit.
 
 The proofs stop at these, which are only tested:
 
 - **The river:** how it's generated, how it rises, its true flow, and what the rod and the meter read
   in it. So is each exercise's choice of counts, minutes and share. A sensible plan has to earn three
-  stars on most of 20 rivers of each kind, and a checksum pins a sounding and a count in every river.
-- **Which cause gets the blame** for an error, and so the errors that the third star is judged by.
+  stars on most of 20 rivers of each kind, and seldom with 10 s counts. A checksum pins a sounding and
+  a count in every river.
+- **Which cause gets the blame** for an error, and so the errors and the scatter that the third star
+  is judged by.
 - **That there's an answer at all.** Tests play generated visits through to the debrief. That a depth
   isn't negative, that the true flow is positive and that no sum overflows are checked at run time.
 - **Saving:** that each control saves the right move, and that the page plays them all, in order,
@@ -108,8 +106,13 @@ No test listens to the meter's clicks, or kills a real browser.
 - A wide gap isn't a flag, and changes no share. Finishing with either asks first, if you could still
   take a count.
 - One star is for a total within 5% of the true flow, and one for a total, other than zero, with no
-  flags and no wide gap. The third takes both, with no cause of error over 2%. Errors are judged as
-  they're printed, to a tenth of a percent.
+  flags and no wide gap. The third takes both, with no cause of error over 2%, and a scatter of at
+  most 5%, or 12% on Thunder Flats. Errors and the scatter are judged as they're printed, to a tenth
+  of a percent.
+- The scatter is the sizes of the strips' short-count errors, added up, over the true flow. The
+  debrief always gives it with its limit. It says that the scatter cost you the third star if nothing
+  else did.
+- A saved gauging is judged by these rules, and best stars that were earned under older ones stay.
 
 ## The code
 

@@ -4,6 +4,7 @@ import widgets/dialog
 import widgets/shortcuts
 import ../keys
 import ../rules/meter { millimeters_per_turn }
+import ../rules/reach { Reach, scatter_percent }
 
 pub view FieldGuide() {
   <div class="guide-notes">
@@ -33,7 +34,9 @@ pub view FieldGuide() {
       <h3><Icon name={icons.star}/>"Earn three stars"</h3>
       <p>
         "Get within 5% of the true flow, and leave no strip flagged and no wide gap. For the third, "
-        "also keep each cause of error within 2%."
+        "also keep each cause of error within 2%, and the scatter within {scatter_percent(:run)}%, or "
+        "{scatter_percent(:storm)}% on {Reach.storm.title}. The scatter adds up the sizes of your strips' "
+        "short-count errors, so they can't cancel."
       </p>
     </div>
   </div>

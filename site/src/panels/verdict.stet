@@ -1,6 +1,6 @@
 // How the gauging turned out.
 import icons { Icon }
-import ../figures { cubic_meters, signed_percent }
+import ../figures { cubic_meters, percent, signed_percent }
 import ../rules/debrief { Debrief, Goal }
 
 table headline(stars: Int) -> Str {
@@ -30,7 +30,23 @@ pub view Verdict(debrief: Debrief) {
         </li>
       }
     </ul>
+    <Scatter debrief={debrief}/>
   </section>
+}
+
+view Scatter(debrief: Debrief) {
+  <div class="scatter">
+    <p id="scatter" class.flagged={debrief.is_scattered()}>
+      <b>"Scatter {percent(debrief.scatter())}"</b>
+      ", against a limit of {debrief.permitted_scatter_percent}%."
+      if debrief.lost_star_to_scatter() {
+        " That cost you the third star, so count for longer."
+      } else if debrief.is_scattered() {
+        " That's too much, so count for longer."
+      }
+    </p>
+    <small class="muted">"It adds up your strips' short-count errors, high or low."</small>
+  </div>
 }
 
 pub view Stars(count: Int) {

@@ -1,6 +1,6 @@
-import test_tabs { BrowserTab, css }
+import test_tabs { BrowserTab, css, open_tab }
 import ../driving { resumed, text_of }
-import ../rules/fixtures { even_crossing }
+import ../rules/fixtures { crossing, even_crossing }
 import ../rules/gauging { Move }
 import ../rules/reach { Reach }
 
@@ -17,4 +17,49 @@ test "hurried counts whose errors cancel don't earn the third star" {
   expect text_of(tab, "#verdict dd").starts_with("3.256")
   expect text_of(tab, "[role=tab]:nth-child(3) b") == "+0.8%"
   expect stars(tab) == 2
+  expect text_of(tab, "#scatter")
+    == "Scatter 12.4%, against a limit of 5%. That cost you the third star, so count for longer."
+}
+
+test "the scatter is always shown with its limit, and is judged as it's printed" {
+  set_time_limit(5m)
+  (reach, number, moves, scatter, earned) = each(
+    (Reach.run, 4, even_crossing(140, 1050, 70, 40), "1.9%, against a limit of 5%.", 3),
+    (Reach.run, 5, even_crossing(240, 960, 60, 40), "2.5%, against a limit of 5%.", 3),
+    (Reach.run, 80, even_crossing(150, 990, 70, 20), "5.0%, against a limit of 5%.", 3),
+    (Reach.storm, 42, even_crossing(110, 1060, 50, 20), "6.8%, against a limit of 12%.", 3),
+    (Reach.boulders, 1, even_crossing(110, 650, 20, 40), "2.9%, against a limit of 5%.", 0),
+    (Reach.run, 1, crossing([], [], 40), "0.0%, against a limit of 5%.", 0),
+  )
+  tab = finished(reach, number, moves)
+  expect text_of(tab, "#scatter") == "Scatter {scatter}" and stars(tab) == earned
+  expect tab.count(css("#scatter.flagged")) == 0
+}
+
+test "a scatter of 5.1% costs the third star" {
+  tab = finished(:run, 9, even_crossing(130, 830, 70, 20))
+  expect text_of(tab, "#scatter.flagged")
+    .starts_with("Scatter 5.1%, against a limit of 5%. That cost you")
+  expect stars(tab) == 2
+}
+
+test "the scatter isn't blamed for a star that she would have missed anyway" {
+  tab = finished(:run, 4, even_crossing(140, 700, 70, 10))
+  expect text_of(tab, "#scatter.flagged")
+    .ends_with("limit of 5%. That's too much, so count for longer.")
+}
+
+test "a saved gauging is judged by today's rules, and the stars that it once earned stay" {
+  tab = finished(:run, 5, even_crossing(250, 970, 60, 40))
+  tab.store(:unsent, "stream-gauging.records", `{"stars":{"run":3}}`)
+  tab.reload()
+  expect stars(tab) == 1
+  tab.click("Choose a river")
+  expect tab.count(css(".reach:first-child .earned")) == 3
+}
+
+test "the field guide gives the rules for gaps and scatter" {
+  guide = text_of(open_tab("/"), ".guide-notes p")
+  expect guide.contains("no wide gap, where over a sixth of the water's width has no count")
+  expect guide.contains("the scatter within 5%, or 12% on Thunder Flats")
 }

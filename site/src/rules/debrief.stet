@@ -5,6 +5,7 @@
 import ./gauging { Gauging }
 import ./meter { Height }
 import ./notebook { no_counts_make_no_total, unmeasured_water_is_listed }
+import ./reach { scatter_percent }
 import ./river { River, nearest }
 import ./rounding { divide_rounded }
 import ./station { Station, mean_speed }
@@ -49,11 +50,20 @@ pub data Debrief {
   reported: Int,
   flagged: Int,
   wide_gaps: Int,
+  permitted_scatter_percent: Int,
 }
 
 pub fn Debrief.error(self, cause: Cause) -> Int { @accounts.sum(account => account.error(cause)) }
 
 pub fn Debrief.miss(self) -> Int { @reported - @truth.flow }
+
+// The sizes of the strips' short-count errors, added up, in tenths of a percent of the true flow.
+pub fn Debrief.scatter(self) -> Int {
+  spec liters = @accounts.sum(account => account.counts.abs())
+  claim (2 * result - 1) * @truth.flow <= 2000 * liters < (2 * result + 1) * @truth.flow
+
+  divide_rounded(1000 * @accounts.sum(account => account.counts.abs()), @truth.flow)
+}
 
 pub fn Debrief.new(gauging: Gauging) -> Debrief {
   // The five causes account for the whole miss, to the liter.
@@ -64,6 +74,8 @@ pub fn Debrief.new(gauging: Gauging) -> Debrief {
   claim result.wide_gaps == gauging.notebook.wide_gaps().size
   claim result.truth.flow
     == flow_between(Truth(gauging.river), gauging.river.near_edge, gauging.river.far_edge)
+
+  claim result.permitted_scatter_percent == if gauging.reach == :storm { 12 } else { 5 }
 
   (near_edge, far_edge) = (gauging.river.near_edge, gauging.river.far_edge)
   tally = gauging.tally()
@@ -77,6 +89,7 @@ pub fn Debrief.new(gauging: Gauging) -> Debrief {
     reported: tally.total,
     flagged: tally.flagged(),
     wide_gaps: gauging.notebook.wide_gaps().size,
+    permitted_scatter_percent: scatter_percent(gauging.reach),
   }
 }
 
@@ -159,12 +172,12 @@ fn reread(river: River, station: Station, rise_at: fn(Int) -> F64) -> Vertical {
   }
 }
 
-// Each goal earns a star. The last can't be won by one cause canceling another, though a cause's
-// errors in different strips may cancel.
+// Each goal earns a star. The last can't be won by one cause canceling another, or by short counts
+// that cancel between strips. The other causes' errors in different strips may cancel.
 pub table Goal | label: Str {
   close        | "Within 5% of the true flow"
   covered      | "No strip over its share, and no wide gap"
-  careful      | "Both, with no cause of error over 2%"
+  careful      | "Both, with no cause of error over 2%, and the scatter within its limit"
 }
 
 // To a tenth of a percent, a miss under 5.05% prints as 5.0% at most, and an error under 2.05% as
@@ -177,21 +190,45 @@ spec fn Debrief.has_only_small_errors(self) -> Bool {
   every cause: Cause { 10_000 * @error(cause).abs() < 205 * @truth.flow }
 }
 
+spec fn Debrief.has_little_scatter(self) -> Bool {
+  10_000 * @accounts.sum(account => account.counts.abs())
+    < (100 * @permitted_scatter_percent + 5) * @truth.flow
+}
+
 spec fn Debrief.is_covered(self) -> Bool { @flagged == 0 and @wide_gaps == 0 and @reported != 0 }
 
 pub fn Debrief.meets(self, goal: Goal) -> Bool {
   claim result == match goal {
     :close => @is_close()
     :covered => @is_covered()
-    :careful => @is_close() and @is_covered() and @has_only_small_errors()
+    :careful => @is_close() and @is_covered() and @has_only_small_errors() and @has_little_scatter()
   }
 
   match goal {
     :close => @is_within(@miss(), 5)
     :covered => @flagged == 0 and @wide_gaps == 0 and @reported != 0
-    :careful =>
-      @meets(:close) and @meets(:covered) and Cause.all.all(cause => @is_within(@error(cause), 2))
+    :careful => @meets(:close) and @meets(:covered) and @are_causes_small() and not @is_scattered()
   }
+}
+
+fn Debrief.are_causes_small(self) -> Bool {
+  claim result == @has_only_small_errors()
+
+  Cause.all.all(cause => @is_within(@error(cause), 2))
+}
+
+pub fn Debrief.is_scattered(self) -> Bool {
+  claim result != @has_little_scatter()
+
+  @scatter() > 10 * @permitted_scatter_percent
+}
+
+// Whether the scatter is all that stood between her and the third star.
+pub fn Debrief.lost_star_to_scatter(self) -> Bool {
+  claim result
+    == (@is_close() and @is_covered() and @has_only_small_errors() and not @has_little_scatter())
+
+  @stars() == 2 and @are_causes_small()
 }
 
 // An error is judged as it's printed, to a tenth of a percent.
@@ -201,7 +238,7 @@ fn Debrief.is_within(self, error: Int, percent: Int) -> Bool {
 
 pub fn Debrief.stars(self) -> Int {
   claim result == match (@is_close(), @is_covered()) {
-    (true, true) => if @has_only_small_errors() { 3 } else { 2 }
+    (true, true) => if @has_only_small_errors() and @has_little_scatter() { 3 } else { 2 }
     (false, false) => 0
     else => 1
   }

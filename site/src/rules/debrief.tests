@@ -1,5 +1,7 @@
-import ./fixtures { canal, crossing }
+import ./channels { generate }
+import ./fixtures { canal, crossing, even_crossing }
 import ./gauging { Move, replay }
+import ./reach { Reach }
 import ./river { Patch, Wave }
 
 const even_marks = [140, 200, 260, 320, 380, 440, 500, 560, 620, 680, 740, 800, 860]
@@ -76,6 +78,7 @@ test "a miss that prints as 5.0% is within 5%" {
     reported: 9496,
     flagged: 0,
     wide_gaps: 0,
+    permitted_scatter_percent: 5,
   }
 
   expect debrief.meets(:close) and not Debrief { ..debrief, reported: 9495 }.meets(:close)
@@ -101,6 +104,7 @@ fn missed_by(error: Int, cause: Cause) -> Debrief {
     reported: account.booked,
     flagged: 0,
     wide_gaps: 0,
+    permitted_scatter_percent: 5,
   }
 }
 
@@ -114,4 +118,29 @@ test "any cause may print as 2.0% either way, and 2.1% costs the third star" {
 test "one flag or one wide gap costs two stars, however good the total" {
   expect Debrief { ..missed_by(0, :spacing), flagged: 1 }.stars() == 1
   expect Debrief { ..missed_by(0, :spacing), wide_gaps: 1 }.stars() == 1
+}
+
+test "a scatter may print as its limit, and a tenth more costs the third star" {
+  (limit, liters) = each((5, 504), (12, 1204))
+  for (size, stars) in [(liters, 3), (liters + 1, 2)] {
+    accounts = missed_by(size / 2, :counts).accounts + missed_by(size / 2 - size, :counts).accounts
+    debrief = Debrief { ..missed_by(0, :counts), accounts, permitted_scatter_percent: limit }
+    expect debrief.stars() == stars and debrief.lost_star_to_scatter() == (stars == 2)
+  }
+}
+
+test "the scatter is the owner's count of liters, over the true flow" {
+  (number, first, last, liters, true_flow) =
+    each((80, 150, 990, 151, 3002), (9, 130, 830, 121, 2377))
+  debrief = Debrief(replay(:run, generate(:run, number), even_crossing(first, last, 70, 20)))
+  expect debrief.accounts.sum(account => account.counts.abs()) == liters
+  expect debrief.truth.flow == true_flow
+}
+
+test "two careful gaugings report the totals that the owner recorded" {
+  (reach, number, moves, total) = each(
+    (Reach.run, 4, even_crossing(140, 1050, 70, 40), 3232),
+    (Reach.storm, 42, even_crossing(110, 1060, 50, 20), 2746),
+  )
+  expect Debrief(replay(reach, generate(reach, number), moves)).reported == total
 }

@@ -20,6 +20,12 @@ pub table briefing(reach: Reach) -> Str {
   :storm    => "It's already raining in the hills. There isn't time for every count to be a long one."
 }
 
+// The most scatter that the third star allows. There's no time for long counts in a storm.
+pub table scatter_percent(reach: Reach) -> Int {
+  :storm => 12
+  else   => 5
+}
+
 pub fn Reach.next(self) -> Reach { Reach.all[(Int(self) + 1) % Reach.all.size] }
 
 pub fn Reach.steady_seconds(self) -> Int { 60 * @steady_minutes }
