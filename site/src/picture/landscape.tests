@@ -42,3 +42,38 @@ test "with reduced motion, still arrows show the eddy, the chute and the slower 
   expect eddy.all(length => length < 0.0)
   expect chute.all(fast => slow.all(length => 0.0 < length < fast))
 }
+
+test "on every kind of river, the arrows tell just what the foam does, right across the water" {
+  set_time_limit(5m)
+  reach = Reach.all[each(0..5)]
+  river = generate(reach, 7)
+  drawn = arrows(without_motion(reach, 7, []))
+  for at in river.near_edge..=river.far_edge by 10 {
+    expect not lengths_near(drawn, river, at).is_empty()
+  }
+
+  // The foam drifts no slower than 40 mm/s, so it doesn't tell slower speeds apart.
+  speeds = drawn.map(arrow => river.surface_speed(frame.tape_at(river, arrow.x)))
+  paces = speeds.map(speed => max(speed.abs(), 40.0))
+  for i, arrow in drawn {
+    expect (arrow.length < 0.0) == (speeds[i] < 0.0)
+    for j, other in drawn {
+      longer_by = arrow.length.abs() - other.length.abs()
+      if paces[i] == paces[j] { expect longer_by.abs() < 0.001 }
+      if paces[i] > paces[j] { expect longer_by > 0.0 }
+    }
+  }
+}
+
+test "the advice and the field guide speak of the foam or the arrows, whichever she's shown" {
+  (is_reduced, shown, hidden) = each((false, "foam", "arrows"), (true, "arrows", "foam"))
+  tab = driving.wading()
+  tab.set_reduced_motion(is_reduced)
+  expect tab.is_visible(css(".arrow")) == is_reduced and tab.is_visible(css(".fleck")) != is_reduced
+
+  advice = text_of(tab, "#guidance")
+  tab.click("Field guide")
+  for words in [advice, text_of(tab, ".guide-notes p")] {
+    expect words.contains(shown) and not words.contains(hidden)
+  }
+}
