@@ -5,6 +5,8 @@ only so many counts of the meter, and the water is too cloudy to see the bed.
 
 1. Stretch the tape, with the button or by dragging the reel to the far bank.
 2. Click the river to choose a station, and sound its depth. The foam shows fast water and eddies.
+   With reduced motion, still arrows take its place. They point as it would drift, are longer where
+   it's faster, and tell no more than it does.
 3. Hold the meter at 0.2, 0.6 or 0.8 of the depth, and count its turns for 10 to 60 seconds. The
    notebook makes each station a strip, flags those that carry too much of the river, and lists
    the wide gaps between your counts.
@@ -24,11 +26,6 @@ river drops a finished notebook and its debrief without asking, and only the bes
 
 It's written in Stet, whose pages are experimental, and it has only been tried in Chromium. The
 rivers are made for teaching, and aren't a hydraulic model.
-
-## Open questions for the owner
-
-1. **What should show the current to someone who asks for reduced motion?** The foam stands still,
-   so only the rocks and swirls hint at it. Streaks could show its speed and direction.
 
 ## The rules, and what's proved
 

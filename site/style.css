@@ -52,6 +52,9 @@ main { display: grid; grid-template-columns: minmax(0, 1fr) 21rem; gap: 1rem; al
 .limits dd { margin: 0; font-size: 1.35rem; font-weight: 700; line-height: 1.2; font-variant-numeric: tabular-nums }
 .limits dt { font-size: .75rem; font-weight: 400; line-height: 1.2; color: var(--muted-foreground) }
 
+@media (prefers-reduced-motion: reduce) { .with-motion { display: none } }
+@media (prefers-reduced-motion: no-preference) { .without-motion { display: none } }
+
 @media (max-width: 60rem) {
   .page { padding-inline: .6rem }
   main { grid-template-columns: minmax(0, 1fr); gap: .6rem }

@@ -26,8 +26,11 @@ pub view FieldGuide() {
     <div>
       <h3><Icon name={icons.undo_2}/>"Mind the eddies"</h3>
       <p>
-        "Behind a rock the foam drifts the wrong way. There the meter's vane swings around, "
-        "and the notebook subtracts that strip."
+        <span class="with-motion">"Behind a rock the foam drifts the wrong way. "</span>
+        <span class="without-motion">
+          "The arrows on the water are longer where it's faster, and behind a rock they point upstream. "
+        </span>
+        "There the meter's vane swings around, and the notebook subtracts that strip."
       </p>
     </div>
     <div>

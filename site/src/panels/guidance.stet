@@ -19,7 +19,9 @@ pub view Guidance() {
     } else if outing.gauging.rise() > 0.0 {
       "The river is rising, and each reading is further from the flow that you came to measure."
     } else if @metered == 0 {
-      "Click the river to choose a station. The foam shows where the water is fast."
+      "Click the river to choose a station. "
+      <span class="with-motion">"The foam shows where the water is fast."</span>
+      <span class="without-motion">"The arrows are longer where the water is fast."</span>
     } else if @metered < @fewest {
       "Work your way across. It takes at least {@fewest} stations to get every strip down to {@permitted}%."
     } else if @flagged > 0 {

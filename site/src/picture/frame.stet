@@ -34,6 +34,12 @@ pub fn upstream(x: F64, scale: F64, y: F64 = waterline) -> Point {
   }
 }
 
+// The distance is in the picture's units, so that it looks the same by a bank as in midstream.
+pub fn Point.moved_upstream(self, distance: F64) -> Point {
+  to_vanishing = (@x - vanishing_point.x).hypot(@y - vanishing_point.y)
+  upstream(@x, 1.0 - distance / to_vanishing, y: @y)
+}
+
 pub fn Point.placing(self, scale: F64) -> Text { "translate({@x} {@y}) scale({scale})" }
 
 pub fn path(points: [Point]) -> Text {

@@ -33,6 +33,9 @@
 }
 .fleck.returning { animation-name: return; animation-timing-function: linear }
 
+.arrow { stroke: #0d3a45; stroke-width: 2.6 }
+.arrow.returning { stroke: #6d1f6a }
+
 @keyframes swirl { to { transform: rotate(1turn) } }
 @keyframes drift {
   from { transform: scale(.42); opacity: 0 }
@@ -44,6 +47,5 @@
   to { transform: scale(.6); opacity: .3 }
 }
 
-@media (prefers-reduced-motion: reduce) {
-  .swirl, .fleck { animation-play-state: paused }
-}
+@media (prefers-reduced-motion: reduce) { .swirl { animation-play-state: paused } }
+@media (max-width: 40rem) { .arrow { stroke-width: 3.6 } }

@@ -1,12 +1,13 @@
 // The valley behind the tape. The river's surface is honest, so a trainee can learn to read it.
 import random
 import ../rules/river { Patch, River }
-import ./frame { Point, bank_top, mark_x, path, tape_x, upstream }
+import ./frame { Point, bank_top, depth_y, mark_x, path, tape_x, upstream }
 
 const fleck_count = 90
+const flecks_per_arrow = 3
 const tree_count = 26
 
-pub view Landscape(river: River) {
+pub view Landscape(river: River, rise: F64) {
   <defs>
     <linearGradient id="sky" x2="0" y2="1">
       <stop offset="0" stop-color="#a9d3e0"/>
@@ -39,6 +40,7 @@ pub view Landscape(river: River) {
   for weed in river.weeds key weed.center.bits() { <Weed river={river} weed={weed}/> }
   <Foam river={river}/>
   for eddy in river.eddies key eddy.center.bits() { <Rock river={river} eddy={eddy}/> }
+  <Arrows river={river} rise={rise}/>
   <Trees river={river}/>
 }
 
@@ -61,24 +63,56 @@ fn bank(x: F64) -> List<Point> {
 }
 
 // Each fleck drifts as the water under it does, so those in an eddy go the other way.
+data Fleck { x: F64, speed: F64, is_returning: Bool }
+
+fn fleck_for(river: River, i: Int) -> Fleck {
+  at = F64(river.near_edge)
+    + F64(river.far_edge - river.near_edge) * (F64(i) + 0.5) / F64(fleck_count)
+  speed = river.surface_speed(at)
+  Fleck { x: tape_x(river, at), speed: max(speed.abs(), 40.0), is_returning: speed < 0.0 }
+}
+
 view Foam(river: River) {
   for i in 0..fleck_count {
-    at = F64(river.near_edge)
-      + F64(river.far_edge - river.near_edge) * (F64(i) + 0.5) / F64(fleck_count)
-    speed = river.surface_speed(at)
-    seconds = 3200.0 / max(speed.abs(), 40.0)
+    fleck = fleck_for(river, i)
+    seconds = 3200.0 / fleck.speed
 
     // Steps of the golden ratio scatter the flecks evenly along their way.
     head_start = (F64(i) * 0.618).floor_mod(1.0)
     <ellipse
-      class="fleck"
-      class.returning={speed < 0.0}
-      cx={tape_x(river, at)}
+      class="fleck with-motion"
+      class.returning={fleck.is_returning}
+      cx={fleck.x}
       cy={frame.waterline}
       rx={4 + i * i % 7}
       ry="1.5"
       style.animation-duration="{seconds}s"
       style.animation-delay="{-seconds * head_start}s"
+    />
+  }
+}
+
+// With reduced motion these stand in for the foam. They're drawn from its flecks, so they can tell
+// no more than it does.
+view Arrows(river: River, rise: F64) {
+  <defs>
+    <marker id="arrowhead" overflow="visible" orient="auto">
+      <path d="M 0.8 0 L -2.6 1.8 V -1.8 Z" fill="context-stroke"/>
+    </marker>
+  </defs>
+  for i in 1..fleck_count by flecks_per_arrow {
+    fleck = fleck_for(river, i)
+    near = Point { x: fleck.x, y: depth_y(-rise) - 6.0 }
+    far = near.moved_upstream(9.0 + 0.036 * fleck.speed)
+    (tail, head) = if fleck.is_returning { (near, far) } else { (far, near) }
+    <line
+      class="arrow without-motion"
+      class.returning={fleck.is_returning}
+      x1={tail.x}
+      y1={tail.y}
+      x2={head.x}
+      y2={head.y}
+      marker-end="url(#arrowhead)"
     />
   }
 }

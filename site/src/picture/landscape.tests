@@ -1,6 +1,7 @@
-import test_tabs { BrowserTab, css, wait }
+import test_tabs { BrowserTab, css }
 import ../driving { number_in, text_of }
 import ../rules/channels { generate }
+import ../rules/fixtures { crossing }
 import ../rules/gauging { Move }
 import ../rules/reach { Reach }
 
@@ -76,4 +77,11 @@ test "the advice and the field guide speak of the foam or the arrows, whichever 
   for words in [advice, text_of(tab, ".guide-notes p")] {
     expect words.contains(shown) and not words.contains(hidden)
   }
+}
+
+test "the arrows stay above the water as it rises" {
+  // The river is up 11 cm.
+  tab = without_motion(:storm, 1, crossing(List.filled(19, 500), [:middle], 60))
+  surface = tab.bounding_boxes(css(".murk"))[0].y
+  expect tab.bounding_boxes(css(".arrow")).all(box => box.y + box.height < surface)
 }

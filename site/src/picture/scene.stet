@@ -21,6 +21,9 @@ pub view Scene() {
   live is_arriving = outing.phase == :arriving
   live reel_at = if @is_arriving { @held_at else idle_reel_at } else { F64(@river.tape_length) }
 
+  // The debrief shows the river as it was on arrival.
+  live drawn_rise = if outing.phase == :finished { 0.0 } else { outing.gauging.rise() }
+
   fn hold(event: PointerEvent) {
     at = frame.tape_at(@river, event.x * frame.width / event.width)
     @held_at = at.clamp(0.0, F64(@river.tape_length))
@@ -42,7 +45,7 @@ pub view Scene() {
     on.pointerup={release()}
     on.pointercancel={@held_at = none}
   >
-    <Landscape river={@river}/>
+    <Landscape river={@river} rise={@drawn_rise}/>
     <Weather gauging={outing.gauging}/>
     <Earth river={@river}/>
     <Tape river={@river} reel_at={@reel_at} is_loose={@is_arriving}/>
