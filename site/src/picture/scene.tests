@@ -114,3 +114,20 @@ test "a sounding lowers the rod to the bed, with the meter at its height" {
     some("transform: translate(470.234px, 398.92px);"),
   ]
 }
+
+// How far her boots are under the surface, in pixels.
+fn wading_depth(tab: BrowserTab) -> F64 {
+  leg = tab.bounding_box(css(".near-leg"))
+  (leg.y + leg.height - tab.bounding_boxes(css(".murk"))[0].y).round()
+}
+
+test "she stands in the river at 1.50 m, as deep as at 5.20 m" {
+  tab = driving.resumed(:boulders, 77, [:stretch_tape])
+  tab.set_reduced_motion(true)
+  depths = [150, 520].map(at => {
+    tab.type("Place on the tape", "{at}")
+    wading_depth(tab)
+  })
+
+  expect depths[0] > 0.0 and depths[0] == depths[1]
+}
