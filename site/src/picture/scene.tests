@@ -1,5 +1,8 @@
 import test_tabs { BrowserTab, css, open_tab, role }
 import ../driving { number_in, point_at, text_of, wading }
+import ../rules/channels { generate }
+import ../rules/fixtures { crossing }
+import ../rules/reach { Reach }
 
 with test_tabs
 
@@ -130,4 +133,29 @@ test "she stands in the river at 1.50 m, as deep as at 5.20 m" {
   })
 
   expect depths[0] > 0.0 and depths[0] == depths[1]
+}
+
+test "she's in the river at every mark, and at one depth with her legs lost wherever it's unsounded" {
+  set_time_limit(5m)
+  (reach, number) = each((Reach.boulders, 77), (Reach.bend, 1))
+  river = generate(reach, number)
+
+  // The soundings are shallow and deep, and none of them may show in how she stands elsewhere.
+  sounded: List<Int> = [river.near_edge + 10, river.near_edge + 70, 520, river.far_edge - 10]
+  tab = driving.resumed(reach, number, crossing(sounded, [], 40))
+  tab.set_reduced_motion(true)
+  water = tab.bounding_boxes(css(".murk"))[0]
+  var depths = List<F64>()
+  for at in river.near_edge + 10..river.far_edge by 10 {
+    tab.type("Place on the tape", "{at}")
+    for leg in tab.bounding_boxes(css(".near-leg, .far-leg")) {
+      expect water.x < leg.x and leg.x + leg.width < water.x + water.width
+      expect leg.y + leg.height > water.y
+    }
+
+    expect tab.count(css("[mask] .near-leg")) == if sounded.has(at) { 0 } else { 1 }
+    if not sounded.has(at) { depths.push(wading_depth(tab)) }
+  }
+
+  expect depths.min() == depths.max()
 }
