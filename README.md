@@ -86,6 +86,7 @@ No test listens to the meter's clicks, or kills a real browser.
 - The tape goes up first. A station is on one of its 10 cm marks, in the water, and is sounded once,
   before any count. The meter needs at least 12 cm of water at 0.6, and 25 cm at 0.2 or 0.8.
 - Pointing at a place is free, and shows nothing of its depth. The rod goes down when she sounds it.
+  Until then she stands at the same depth everywhere, with her legs lost in the water.
 - A sounding with no count makes no strip. A second count at one height replaces the first. Counts
   at several heights are averaged, with double weight for 0.6.
 - The clock runs only for work: 15 s to sound, 15 s to set the meter, the count itself, and 5 s for

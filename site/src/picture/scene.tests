@@ -91,7 +91,7 @@ test "the uncovered band for 0.6 m/s reaches down as far as the water runs that 
 
 // Where the trainee, her rod and its meter are drawn.
 fn poses(tab: BrowserTab) -> List<Text?> {
-  List.filled_by(3, i => tab.attribute(css(":nth-child({i + 1} of .gliding)"), "style"))
+  ["near-leg", "rod", "yoke"].map(part => tab.attribute(css(".gliding:has(.{part})"), "style"))
 }
 
 test "she and her rod don't show the depth of a place that she hasn't sounded" {
