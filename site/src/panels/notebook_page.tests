@@ -1,6 +1,6 @@
 import test_tabs { BrowserTab, css }
 import ../driving { count_at, text_of, three_stations, wading }
-import ../rules/fixtures { crossing }
+import ../rules/fixtures { crossing, even_crossing }
 
 with test_tabs
 
@@ -57,4 +57,24 @@ test "no link leads to a station that she hasn't the time to count" {
   tab = driving.resumed(:storm, 1, crossing(List.filled(19, 500), [:middle], 60))
   expect text_of(tab, "#time-left") == "0:39" and tab.is_visible("Needs more stations")
   expect tab.count(css("tbody button")) == 0
+}
+
+// The table scrolls sideways, so it cuts off whatever runs past its box.
+fn check_nothing_is_cut_off(tab: BrowserTab) {
+  for (box, contents) in [(".data-table", ".note > *"), (".notebook", "#gaps li > *")] {
+    room = tab.bounding_box(css(box))
+    for shown in tab.bounding_boxes(css(contents)) {
+      expect room.x <= shown.x and shown.x + shown.width <= room.x + room.width
+    }
+  }
+}
+
+test "at 390 px, every note and the gap can be read whole, before and after finishing" {
+  tab = driving.resumed(:boulders, 77, even_crossing(160, 820, 60, 40))
+  tab.resize(390, 800)
+  expect text_of(tab, ".note .upstream") == "Upstream | Upstream | Upstream"
+  check_nothing_is_cut_off(tab)
+  driving.finish(tab)
+  expect text_of(tab, "#gaps b") == "8.20–10.30 m"
+  check_nothing_is_cut_off(tab)
 }
