@@ -78,3 +78,20 @@ test "at 390 px, every note and the gap can be read whole, before and after fini
   expect text_of(tab, "#gaps b") == "8.20–10.30 m"
   check_nothing_is_cut_off(tab)
 }
+
+test "no note or gap is cut off on any phone, however long the figures beside it are" {
+  set_time_limit(5m)
+
+  // The first has flagged eddies with links. The second's flows all but cancel, for shares of
+  // 83100%.
+  moves = each(even_crossing(400, 1000, 120, 40), crossing([440, 900], [:middle], 40))
+  tab = driving.resumed(:boulders, 77, moves)
+  expect tab.is_visible(css(".note:has(.upstream):has(.flagged):has(button)"))
+  for is_finished in [false, true] {
+    if is_finished { driving.finish(tab) }
+    for width in [320, 360, 390, 430, 640] {
+      tab.resize(width, 800)
+      check_nothing_is_cut_off(tab)
+    }
+  }
+}
