@@ -11,11 +11,18 @@
   .notebook :global(td), .notebook :global(th) { padding-inline: .3rem; font-size: .8rem }
   .notebook :global(th), .notebook :global(th *) { white-space: normal }
 
-  .note { display: grid; justify-items: start; gap: 0; font-size: .7rem; line-height: 1.15 }
-  .note, .note :global(*) { white-space: normal; text-align: start }
-  .note :global(button) { font-size: inherit }
-  .note :global(svg) { display: none }
-
   /* The turns and the span make way for the multiplication. */
   .notebook :global(tr > :is(:nth-child(2), :nth-child(3))) { display: none }
+
+  /* A note goes under its figures, where no width of theirs can push it out of sight. */
+  .notebook :global(table) { display: grid; grid-template-columns: repeat(6, auto) }
+  .notebook :global(:is(thead, tbody, tr)) { display: grid; grid-column: 1 / -1; grid-template-columns: subgrid }
+  .notebook :global(tr) { border-bottom: 1px solid var(--rule) }
+  .notebook :global(tr > *) { height: auto; padding-block: .4rem; border-bottom: 0; align-content: end }
+  .notebook :global(tr > :last-child) { grid-column: 1 / -1; padding-block: 0; contain: inline-size }
+  .notebook :global(thead tr > :last-child) { height: 0; overflow: hidden }
+  .note { flex-wrap: wrap; gap: 0 .6rem; font-size: .75rem }
+  .note:not(:empty) { padding-bottom: .4rem }
+  .note :global(button) { font-size: inherit }
+  .note :global(svg) { display: none }
 }
