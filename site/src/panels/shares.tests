@@ -1,5 +1,6 @@
 import test_tabs { css, wait }
 import ../driving { box_of, count_at, number_in, text_of, three_stations, wading }
+import ../rules/fixtures { even_crossing }
 
 with test_tabs
 
@@ -36,4 +37,12 @@ test "the guidance leads from the first station to a notebook with no flags" {
 
   expect text_of(tab, "#guidance").starts_with("No strip is over")
     and tab.count(css(".pennant")) == 0
+}
+
+test "an upstream share has no sign in the chart or the notebook, and its bar hangs below the line" {
+  tab = driving.resumed(:boulders, 77, even_crossing(160, 820, 60, 40))
+  expect text_of(tab, "tbody tr:nth-child(6) > :is(:first-child, :nth-child(8))") == "4.00 | 10.4%"
+  expect text_of(tab, ".bar[data-at='400'] text") == "10.4%"
+  expect number_in(tab, ".bar[data-at='400'] rect", "y")
+    == number_in(tab, ".level:not(.guide)", "y1")
 }
