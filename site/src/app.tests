@@ -53,6 +53,12 @@ fn check_printed_notebook(tab: BrowserTab, permitted_percent: Int) {
   expect reached == figure(stations[stations.size - 1])
   expect tab.texts(css("tr:has(.note .flagged) > :first-child")) == over_share
   expect tab.count(css(".pennant")) == over_share.size
+
+  // A share is a size, and the chart prints it as the notebook does, if its bar has the room.
+  for i, share in column(tab, 8) {
+    expect not share.starts_with("−") and not share.starts_with("+")
+    expect tab.texts(css(".bar[data-at='{figure(stations[i])}'] text")).all(label => label == share)
+  }
 }
 
 fn among_boulders() -> BrowserTab {
