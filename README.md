@@ -80,7 +80,8 @@ No test listens to the meter's clicks, or kills a real browser.
 
 - It uses the midsection method. Each edge of the water has a strip of its own, with no depth.
 - A share is the size of a strip's flow over the size of the net total, so a strong eddy is flagged
-  too. If the total is zero, every strip that carries water is flagged.
+  too. It's printed with no sign, though an upstream strip's bar hangs below the line. If the total
+  is zero, every strip that carries water is flagged.
 - Real gaugings aim for 5% in a strip. These permit 10 to 15%, to keep an exercise short.
 - The meter's vane gives the direction, so an eddy can be missed but can't be booked backward.
 - The tape goes up first. A station is on one of its 10 cm marks, in the water, and is sounded once,

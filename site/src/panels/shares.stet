@@ -5,11 +5,11 @@ import ../picture/bars { Bar, Bars }
 import ../rules/tally { Line }
 
 fn bar_for(line: Line) -> Bar {
-  size = line.share else 0
-  share = if line.flow < 0 { -size } else { size }
+  share = line.share else 0
+  height = if line.flow < 0 { -share } else { share }
   Bar {
     strip: line.strip,
-    percent: F64(share) / 10.0,
+    percent: F64(height) / 10.0,
     label: percent(share),
     tone: if line.is_flagged { :warning } else if line.flow < 0 { :upstream } else { :plain },
   }
