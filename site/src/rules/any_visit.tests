@@ -1,6 +1,6 @@
 // Plays generated visits to generated rivers, through to the debrief. The claims say nothing about
 // a calculation that panics, or about the river's own arithmetic.
-import ./advice { relief_for }
+import ./advice { relief_for, station_in_gap }
 import ./channels { RiverNumber, generate }
 import ./debrief { Debrief }
 import ./gauging { Gauging, replay }
@@ -73,5 +73,21 @@ test "a station that's advised is on a mark in the water, and has no count yet" 
     at = relief_for(line.strip) else continue
     expect at % 10 == 0 and gauging.river.near_edge < at < gauging.river.far_edge
     expect not gauging.notebook.stations.any(station => station.at == at and station.is_metered())
+  }
+}
+
+test "counting where a gap's link leads splits that gap, unless it proves too shallow" (
+  reach: Reach,
+  number: RiverNumber,
+  stops: List<Stop>,
+) {
+  gauging = visit(reach, generate(reach, number), stops)
+  for gap in gauging.notebook.wide_gaps() {
+    at = station_in_gap(gauging, gap) else continue
+    var followed = copy gauging
+    followed.play(:sound(at))
+    followed.play(:count(at, :middle, 10))
+    depth = followed.notebook.station(at)?.depth else panic("the link led nowhere")
+    expect followed.notebook.wide_gaps().has(gap) == (depth < 12)
   }
 }
