@@ -27,6 +27,11 @@ river drops a finished notebook and its debrief without asking, and only the bes
 It's written in Stet, whose pages are experimental, and it has only been tried in Chromium. The
 rivers are made for teaching, and aren't a hydraulic model.
 
+## Open question for the owner
+
+**Which of two equally wide gaps is "the nearest"?** The advice takes it to be the one nearest the near
+bank, and not the one nearest the trainee, so that it doesn't change as she moves about.
+
 ## The rules, and what's proved
 
 These are proved for every gauging, of any calculation that returns an answer.
@@ -41,8 +46,8 @@ These are proved for every gauging, of any calculation that returns an answer.
   station whose counts all ran upstream never adds to it.
 - **A strip is flagged just when it carries more than its exercise's permitted share.** The share
   beside it is rounded up, so it never seems to say otherwise.
-- **A gap is listed just when it's wider than a sixth of the water,** in the tape's order. Its link
-  is to the mark at its middle, just when a count could be taken there.
+- **A gap is listed just when it's wider than a sixth of the water,** from the first count on, and in
+  the tape's order. Its link is to the mark at its middle, just when a count could be taken there.
 - **Leaving over a sixth of the water with no count earns one star at most,** wherever that is.
 - **A move is allowed just when the rules below allow it,** and takes the time that they give. One
   that's refused changes nothing, and a finished gauging can't be changed.
@@ -74,7 +79,7 @@ The proofs stop at these, which are only tested:
   the unsaved work and its cost.
 - **What the page prints and draws,** with its reasons for refusing a move and its choice of advice.
 
-No test listens to the meter's clicks, or kills a real browser.
+No test listens to the meter's clicks, sees the picture's animations run, or kills a real browser.
 
 ## Where the brief was silent
 

@@ -35,17 +35,19 @@ pub view Verdict(debrief: Debrief) {
 }
 
 view Scatter(debrief: Debrief) {
-  <div class="scatter">
+  <div>
     <p id="scatter" class.flagged={debrief.is_scattered()}>
       <b>"Scatter {percent(debrief.scatter())}"</b>
       ", against a limit of {debrief.permitted_scatter_percent}%."
       if debrief.lost_star_to_scatter() {
-        " That cost you the third star, so count for longer."
+        " That cost you the third star."
       } else if debrief.is_scattered() {
-        " That's too much, so count for longer."
+        " That's too much for a third star."
       }
     </p>
-    <small class="muted">"It adds up your strips' short-count errors, high or low."</small>
+    <small class="muted">
+      "It adds up the sizes of your strips' short-count errors, which longer counts even out."
+    </small>
   </div>
 }
 

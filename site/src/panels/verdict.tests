@@ -18,7 +18,7 @@ test "hurried counts whose errors cancel don't earn the third star" {
   expect text_of(tab, "[role=tab]:nth-child(3) b") == "+0.8%"
   expect stars(tab) == 2
   expect text_of(tab, "#scatter")
-    == "Scatter 12.4%, against a limit of 5%. That cost you the third star, so count for longer."
+    == "Scatter 12.4%, against a limit of 5%. That cost you the third star."
 }
 
 test "the scatter is always shown with its limit, and is judged as it's printed" {
@@ -46,7 +46,7 @@ test "a scatter of 5.1% costs the third star" {
 test "the scatter isn't blamed for a star that she would have missed anyway" {
   tab = finished(:run, 4, even_crossing(140, 700, 70, 10))
   expect text_of(tab, "#scatter.flagged")
-    .ends_with("limit of 5%. That's too much, so count for longer.")
+    .ends_with("limit of 5%. That's too much for a third star.")
 }
 
 test "a saved gauging is judged by today's rules, and the stars that it once earned stay" {
