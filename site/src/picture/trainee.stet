@@ -33,7 +33,7 @@ pub view Trainee(river: River, notebook: Notebook, rod_at: Int) {
   live is_wading = notebook.is_in_water(rod_at)
   live rod_x = mark_x(river, rod_at)
 
-  // Where there's no room for her between the near bank and the rod, she holds it from the far side.
+  // With no room for her between the near bank and the rod, she holds it from the far side.
   live is_cramped = @rod_x - mark_x(river, river.near_edge) < arm_length + room_behind
   live facing = if @is_wading and @is_cramped { -1.0 } else { 1.0 }
   live x = @rod_x - @facing * arm_length
@@ -49,7 +49,13 @@ pub view Trainee(river: River, notebook: Notebook, rod_at: Int) {
 
 // This fades her legs out above her boots, which would otherwise seem to rest on the bed.
 view Cloudiness() {
-  <linearGradient id="fading" gradientUnits="userSpaceOnUse" x2="0" y1={waterline} y2={depth_y(legs_lost)}>
+  <linearGradient
+    id="fading"
+    gradientUnits="userSpaceOnUse"
+    x2="0"
+    y1={waterline}
+    y2={depth_y(legs_lost)}
+  >
     <stop offset="0" stop-color="#fff"/>
     <stop offset="1" stop-color="#000"/>
   </linearGradient>
