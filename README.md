@@ -13,11 +13,10 @@ only so many counts of the meter, and the water is too cloudy to see the bed.
 4. Finish. The debrief uncovers the true bed and currents, and splits your error, strip by strip,
    among wide spacing, eddies, short counts, meter height and the rising river.
 
-There are five kinds of river, with 9,999 of each. The page's field guide lists the keys. Your
-notebook and best stars are kept in the browser, and are the same in all of its tabs.
-
-A numbered river never changes between releases. Only one notebook is kept, so going on to another
-river drops a finished notebook and its debrief without asking, and only the best stars stay.
+There are five kinds of river, with 9,999 of each, and a numbered river never changes between
+releases. The page's field guide lists the keys. Each gauging goes in your logbook, and three good
+ones in a row, on rivers that you've never seen, sign you off on their kind. Your notebook, logbook
+and best stars are kept in the browser, and are the same in all of its tabs.
 
     stet run --watch    # serves the page, and needs Node 22.15 or later
     stet test           # runs the tests, some of which need Chromium
@@ -26,11 +25,6 @@ river drops a finished notebook and its debrief without asking, and only the bes
 
 It's written in Stet, whose pages are experimental, and it has only been tried in Chromium. The
 rivers are made for teaching, and aren't a hydraulic model.
-
-## Open question for the owner
-
-**Which of two equally wide gaps is "the nearest"?** The advice takes it to be the one nearest the near
-bank, and not the one nearest the trainee, so that it doesn't change as she moves about.
 
 ## The rules, and what's proved
 
@@ -106,7 +100,7 @@ No test listens to the meter's clicks, sees the picture's animations run, or kil
 - Once there's a count, the notebook lists each wide gap, in the debrief too. Its "Try" link goes to
   the mark at its middle, rounded toward the near bank.
 - Where the advice would say that no strip is over its share, it names the widest gap instead. In a
-  tie, that's the one nearest the near bank.
+  tie, that's the one nearest the near bank, wherever she stands.
 - A wide gap isn't a flag, and changes no share. Finishing with either asks first, if you could still
   take a count.
 - One star is for a total within 5% of the true flow, and one for a total, other than zero, with no
@@ -117,6 +111,28 @@ No test listens to the meter's clicks, sees the picture's animations run, or kil
   debrief always gives it with its limit. It says that the scatter cost you the third star if nothing
   else did.
 - A saved gauging is judged by these rules, and best stars that were earned under older ones stay.
+
+## The logbook
+
+**It lives in one browser, and is kept on her honor.** Nothing stops her from clearing it, editing
+it, or trying a river in another browser first.
+
+- Finishing makes an entry, even with an empty notebook. Leaving an unfinished gauging that has a
+  sounding, for any river, makes an abandoned one. Reloading or closing a tab abandons nothing.
+- Entries are numbered from 1, and never change. Each has the local date on which it was made.
+- A gauging is blind if no earlier entry has its kind and number, and is otherwise a repeat. "Any"
+  and "On to…" pick a river that would be blind, if there is one. A repeat's debrief also gives her
+  latest earlier finished try there.
+- She's signed off on a kind of river, for good, by the first three of its blind entries in a row
+  that have at least eight stars between them. An abandoned one has none. Repeats and other kinds
+  neither help nor break the run. Best stars count every try, as before.
+- An old entry opens on its debrief, or on just its notebook if it was abandoned. Looking costs
+  nothing, and no key or link does fieldwork meanwhile.
+- logbook.csv has every entry, oldest first. Only the entry that earned a sign-off says "signed off".
+- No entry is dropped to make room.
+- **Tries from before there was a logbook are unknown.** A finished gauging that an earlier release
+  saved becomes entry 1, dated the day that it's found. It counts as blind, as does her next try at
+  any other river that she had already seen.
 
 ## The code
 
