@@ -44,7 +44,7 @@ test "the keys do nothing while the field guide is open" {
 
 test "an arrow scrolls a notebook that's wider than the window" {
   tab = driving.three_stations()
-  tab.resize(700, 900)
+  tab.resize(240, 900)
   before = tab.bounding_box(css("table")).x
   tab.press_in(css(".data-table"), "right")
   expect becomes_true(2s, () => tab.bounding_box(css("table")).x < before)
@@ -53,7 +53,7 @@ test "an arrow scrolls a notebook that's wider than the window" {
 
 test "the keyboard reaches both ends of the notebook, at any width and any stage" {
   set_time_limit(5m)
-  width = each(320, 700, 1000)
+  width = each(240, 320, 700, 1000)
   three = crossing([300, 500, 900], [:middle], 40)
   spent = crossing(List.filled(14, 500), [:middle], 10)
   tab = driving.resumed(:run, 1, each(three, spent, three + [Move.finish]))

@@ -86,6 +86,7 @@ pub view NotebookPage() {
     <data_table.Table table={@table} label="Strips" cards={false} class="pin-first">
       view cell(row, field) {
         match field {
+          "counts" => <Turns counts={row.counts}/>
           "is_flagged" => <Note row={row}/>
           "flow" => <b class.upstream={row.is_upstream}>{row.flow}</b>
           "share" => <span class.flagged={row.is_flagged}>{row.share}</span>
@@ -100,6 +101,14 @@ pub view NotebookPage() {
       <b>"{cubic_meters(outing.tally.total)} m³/s"</b>
     </p>
   </section>
+}
+
+// The line may break between a station's counts, but not within one.
+view Turns(counts: Str) {
+  for i, count in counts.split_text(", ").list() key i {
+    if i > 0 { ", " }
+    <span class="count">{count}</span>
+  }
 }
 
 view Note(row: Row) {

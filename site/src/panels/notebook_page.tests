@@ -1,6 +1,7 @@
 import test_tabs { BrowserTab, css }
 import ../driving { count_at, text_of, three_stations, wading }
 import ../rules/fixtures { crossing, even_crossing }
+import ../rules/meter { Height }
 
 with test_tabs
 
@@ -93,5 +94,17 @@ test "no note or gap is cut off on any phone, however long the figures beside it
       tab.resize(width, 800)
       check_nothing_is_cut_off(tab)
     }
+  }
+}
+
+test "the notebook needs no scrolling sideways on a wider screen, even with three heights" {
+  set_time_limit(5m)
+  moves = each(crossing([400, 520, 760], Height.all, 40), crossing([440, 900], [:middle], 40))
+  tab = driving.resumed(:boulders, 77, moves)
+  expect tab.is_visible(css(".note:has(.upstream):has(.flagged):has(button)"))
+  for width in [641, 700, 800, 961, 1000, 1120, 1121, 1280] {
+    tab.resize(width, 800)
+    check_nothing_is_cut_off(tab)
+    expect not tab.overflows_horizontally(css(".data-table, td"))
   }
 }
