@@ -1,3 +1,4 @@
+import time { Date }
 import ./gauging { Move }
 import ./meter { CountSeconds, Height }
 import ./river { River }
@@ -26,3 +27,13 @@ pub fn crossing(marks: [Int], heights: [Height], seconds: CountSeconds) -> List<
 pub fn even_crossing(first: Int, last: Int, step: Int, seconds: CountSeconds) -> List<Move> {
   crossing(List.filled_by((last - first) / step + 1, i => first + step * i), [:middle], seconds)
 }
+
+pub const today = Date { year: 2027, month: 1, day: 8 }
+
+// These three are for Alder Run No. 4, No. 5 and No. 80. Each earns three stars there, though the
+// first earns two with 10 s counts.
+pub fn plan_a(seconds: CountSeconds) -> List<Move> { even_crossing(140, 1050, 70, seconds) }
+
+pub fn plan_b() -> List<Move> { even_crossing(240, 960, 60, 40) }
+
+pub fn plan_c() -> List<Move> { even_crossing(150, 990, 70, 20) }
