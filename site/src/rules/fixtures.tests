@@ -1,6 +1,10 @@
 import time { Date }
+import ./channels { RiverNumber }
+import ./entry { Entry, Outcome, StarCount }
 import ./gauging { Move }
+import ./logbook { Logbook }
 import ./meter { CountSeconds, Height }
+import ./reach { Reach }
 import ./river { River }
 
 // A symmetrical river with a steady current, which is 60 cm deep and runs at 0.6 m/s in the middle.
@@ -37,3 +41,24 @@ pub fn plan_a(seconds: CountSeconds) -> List<Move> { even_crossing(140, 1050, 70
 pub fn plan_b() -> List<Move> { even_crossing(240, 960, 60, 40) }
 
 pub fn plan_c() -> List<Move> { even_crossing(150, 990, 70, 20) }
+
+// A try's kind of river, its river's number, and its stars, which are none if it was abandoned.
+pub type Try = (Reach, RiverNumber, StarCount?)
+
+// The entries' other figures are made up.
+pub fn logbook_of(tries: [Try]) -> Logbook {
+  Logbook().including(List.filled_by(tries.size, i => {
+    (reach, river_number, earned) = tries[i]
+    Entry {
+      number: i + 1,
+      date: today,
+      reach,
+      river_number,
+      moves: [],
+      counts: 0,
+      seconds: 0,
+      reported: 0,
+      outcome: earned.map(stars => Outcome { true_flow: 1000, scatter: 0, cause: :spacing, stars }),
+    }
+  }))
+}

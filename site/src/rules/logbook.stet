@@ -1,0 +1,96 @@
+// The logbook's entries in order, and which of them were blind.
+import ./channels { RiverNumber }
+import ./entry { Entry }
+import ./reach { Reach }
+
+// The oldest entry comes first, and no number is there twice.
+pub type Logbook { pub readonly entries: List<Entry> }
+  claim every later in 0..@entries.size {
+    every earlier in 0..later { @entries[earlier].number < @entries[later].number }
+  }
+
+pub fn Logbook.new() -> Logbook { Logbook { entries: [] } }
+
+// The same entry may be offered more than once, since it's saved in two places for a while.
+pub fn Logbook.including(self, offered: [Entry]) -> Logbook {
+  claim every entry in @entries { result.entries.has(entry) }
+  claim every entry in offered { result.has_number(entry.number) }
+  claim every entry in result.entries { @entries.has(entry) or offered.has(entry) }
+
+  var logbook = self
+  for entry in offered { logbook.add(entry) }
+  logbook
+}
+
+pub spec fn Logbook.has_number(self, number: Int) -> Bool {
+  any entry in @entries { entry.number == number }
+}
+
+fn Logbook.add(edit self, entry: Entry) {
+  claim if old @has_number(entry.number) { self == old self } else { @entries.has(entry) }
+  claim every other in old @entries { @entries.has(other) }
+  claim every other in @entries { other == entry or old @entries.has(other) }
+
+  last_place = @entries.find_last_where(other => other.number <= entry.number) else -1
+  if last_place >= 0 and @entries[last_place].number == entry.number { return }
+  @entries.insert(last_place + 1, entry)
+}
+
+pub fn Logbook.last_number(self) -> Int {
+  claim every entry in @entries { entry.number <= result }
+  claim if @entries.is_empty() { result == 0 } else { @has_number(result) }
+
+  @entries.last()?.number else 0
+}
+
+pub fn Logbook.would_be_blind(self, reach: Reach, river_number: RiverNumber) -> Bool {
+  claim result
+    == every entry in @entries { entry.reach != reach or entry.river_number != river_number }
+
+  not @entries.any(entry => entry.is_at(reach, river_number))
+}
+
+pub fn Logbook.is_blind(self, entry: Entry) -> Bool {
+  claim result == @is_first_there(entry)
+
+  not @entries.any(
+    other => other.number < entry.number and other.is_at(entry.reach, entry.river_number)
+  )
+}
+
+pub spec fn Logbook.is_first_there(self, entry: Entry) -> Bool {
+  every other in @entries {
+    if other.number < entry.number {
+      other.reach != entry.reach or other.river_number != entry.river_number
+    }
+  }
+}
+
+// She can't pass off a river that she has seen as a new one.
+pub proof fn no_river_is_blind_twice(logbook: Logbook, one: Entry, other: Entry) {
+  require logbook.entries.has(one) and logbook.entries.has(other)
+  require one.reach == other.reach and one.river_number == other.river_number
+  claim if logbook.is_blind(one) and logbook.is_blind(other) { one == other }
+}
+
+// Her latest finished try at this entry's river, before this one.
+pub fn Logbook.last_try(self, entry: Entry) -> Entry? {
+  claim (result is none) == every other in @entries { not is_earlier_try(other, entry) }
+  claim if result is some(last) {
+    @entries.has(last) and is_earlier_try(last, entry) and every other in @entries {
+      if is_earlier_try(other, entry) { other.number <= last.number }
+    }
+  }
+
+  @entries.last_where(other => {
+    other.number < entry.number
+      and other.is_at(entry.reach, entry.river_number)
+      and other.outcome is not none
+  })
+}
+
+spec fn is_earlier_try(other: Entry, entry: Entry) -> Bool {
+  other.number < entry.number
+    and (other.reach, other.river_number) == (entry.reach, entry.river_number)
+    and other.outcome is not none
+}

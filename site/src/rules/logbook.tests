@@ -1,0 +1,24 @@
+import ./fixtures { logbook_of }
+
+test "entries come out in order and once each, however they're offered" {
+  all = logbook_of([(:run, 1, 3), (:run, 2, 0), (:bend, 1, none)]).entries
+  expect Logbook().including([all[2], all[0]]).including([all[1], all[2], all[1]]).entries == all
+}
+
+test "an entry that's already there isn't replaced" {
+  logbook = logbook_of([(:run, 1, 1)])
+  expect logbook.including(logbook_of([(:run, 1, 3)]).entries) == logbook
+}
+
+test "only a river's first entry is blind, even if that one was abandoned" {
+  logbook = logbook_of([(:run, 4, none), (:bend, 4, 2), (:run, 4, 3), (:run, 5, 1), (:bend, 4, 0)])
+  expect logbook.entries.map(entry => logbook.is_blind(entry)) == [true, true, false, true, false]
+  expect logbook.would_be_blind(:bend, 5) and not logbook.would_be_blind(:run, 5)
+}
+
+test "her last try at a river is the latest earlier one that she finished" {
+  logbook = logbook_of([
+    (:run, 4, none), (:run, 4, 1), (:run, 4, 2), (:bend, 4, 3), (:run, 4, none), (:run, 4, 3),
+  ])
+  expect logbook.entries.map(entry => logbook.last_try(entry)?.number else 0) == [0, 0, 2, 0, 3, 3]
+}
