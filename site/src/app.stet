@@ -1,5 +1,6 @@
 import icons { Icon }
 import widgets/dialog
+import ./archive
 import ./headset
 import ./keys
 import ./outing
@@ -17,7 +18,10 @@ import ./rules/channels { RiverNumber }
 import ./rules/debrief { Debrief }
 import ./rules/reach { Reach }
 
+// Nothing can be entered, or called blind, until the logbook has been read.
 view Page() {
+  if archive.is_loading { return }
+
   <div class="page" on.keydown={keys.press(event)}>
     <Masthead/>
     <main>

@@ -1,6 +1,9 @@
-// The page's state. It saves only which river this is and the moves so far, and derives the rest.
-import json { Json }
+// The page's state. Of the present gauging, it saves only which river this is and the moves so far,
+// and derives the rest.
+import locale
 import storage
+import time { Date }
+import ./archive
 import ./headset
 import ./records
 import ./rules/channels { RiverNumber, generate, last_river_number }
@@ -9,14 +12,12 @@ import ./rules/gauging { Move, mark_spacing, replay }
 import ./rules/meter { CountSeconds, Height }
 import ./rules/reach { Reach }
 import ./rules/river { nearest }
+import ./rules/visit { Visit }
 
 // A count plays this many times faster than life, but always outlasts a double click, whose second
 // half would otherwise spend another.
 const time_lapse = 25.0
 const shortest_show_seconds = 0.6
-
-data Visit { reach: Reach = :run, number: RiverNumber = 1, moves: List<Move> = [] }
-Visit is Json
 
 // Only `:unsent` outlasts a crash. A visit that's in `:local` stands in until there's one there.
 const visit_key = "stream-gauging.visit"
@@ -49,7 +50,7 @@ pub live gauging = if @is_counting {
 pub live phase = @gauging.phase
 pub live tally = @gauging.tally()
 pub live wide_gaps = @gauging.notebook.wide_gaps()
-pub live has_unfinished_work = @phase == :wading and not @gauging.notebook.stations.is_empty()
+pub live has_unfinished_work = @gauging.is_under_way()
 pub live can_go_on = @gauging.can_go_on()
 
 pub live first_mark = @river.near_edge + mark_spacing
@@ -64,6 +65,16 @@ pub live meter_count = @booked.notebook.station(@rod_at)?.count(@height)
 live count_move = Move.count(@rod_at, @height, @seconds)
 pub live count_refusal = @gauging.count_refusal(@rod_at, @height, @seconds)
 
+live latest = @saved.value.latest
+pub live logbook = archive.filed.including(@latest)
+
+// The present gauging's own entry, once it's finished.
+pub live entry = if @phase == :finished {
+  @logbook.entries.last_where(other => @saved.value.is_finished_in(other))
+} else {
+  none
+}
+
 fn play(move: Move) {
   if @booked.refusal(move) is none { @saved.change(it => it.moves.push(move)) }
 }
@@ -71,8 +82,15 @@ fn play(move: Move) {
 pub fn visit(kind: Reach, river_number: RiverNumber) {
   end_count()
   @height = :middle
-  @saved.set(Visit { reach: kind, number: river_number })
+  (filed, is_on_disk, date) = (archive.filed, archive.is_on_disk, today())
+  @saved.change(it => {
+    it.leave_for(kind, river_number, filed, date)
+    if is_on_disk { it.forget_filed(filed) }
+  })
 }
+
+// The date in UTC is only for a browser that doesn't know its own time zone.
+fn today() -> Date { locale.local_date(Clock.now()) else time.date(Clock.now()) }
 
 // Picks any river number but the present one.
 pub fn another_number() -> RiverNumber {
@@ -116,8 +134,24 @@ pub fn end_count() { @count_progress = 1.0 }
 
 pub fn finish() {
   end_count()
-  play(:finish)
+  (filed, date) = (archive.filed, today())
+  @saved.change(it => it.finish(filed, date))
   records.note_stars(@reach, Debrief(@gauging).stars())
+}
+
+task enter_found_gauging {
+  run while not archive.is_loading and @phase == :finished and @entry is none
+
+  (filed, date) = (archive.filed, today())
+  @saved.change(it => it.enter_if_missing(filed, date))
+}
+
+// If the end of a gauging couldn't be saved, a reload will undo it, so its entry has to wait too.
+task file_entries {
+  run while archive.is_open and not @saved.has_failed
+  restart on @latest
+
+  for unfiled in @latest { archive.file(unfiled) }
 }
 
 task watch_count {

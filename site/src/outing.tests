@@ -1,3 +1,4 @@
+import json
 import test_tabs { BrowserTab, TabStorageArea, css, open_tab, role, wait }
 import ./driving { count_at, text_of, three_stations, wading }
 import ./rules/fixtures { crossing }

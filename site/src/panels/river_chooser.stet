@@ -48,7 +48,7 @@ pub view RiverChooser(on.close) {
       if outing.has_unfinished_work {
         <p class="alert warning">
           <Icon name={icons.triangle_alert}/>
-          "Going there throws away the notebook that you've started."
+          "Going there abandons this gauging. It goes in your logbook as abandoned, with no stars."
         </p>
       }
       <footer>

@@ -16,7 +16,9 @@ test "the chooser warns of unfinished work, and staying keeps it" {
   tab = three_stations()
   tab.click("Choose a river")
   tab.click("Heron Bend")
-  expect tab.is_visible("Going there throws away the notebook that you've started.")
+  expect tab.is_visible(
+    "Going there abandons this gauging. It goes in your logbook as abandoned, with no stars."
+  )
   tab.click("Stay here")
   expect text_of(tab, "#total") == "2.456 m³/s"
 }

@@ -76,6 +76,11 @@ pub fn Gauging.tally(self) -> Tally {
 
 pub fn Gauging.rise(self) -> F64 { @reach.rise(@clock) }
 
+// Whether leaving now would abandon it.
+pub fn Gauging.is_under_way(self) -> Bool {
+  @phase == :wading and not @notebook.stations.is_empty()
+}
+
 // Whether she could still take even the shortest count.
 pub fn Gauging.can_go_on(self) -> Bool {
   quickest = @duration(:count(@standing_at, :middle, shortest_count))
