@@ -23,8 +23,9 @@ h1, h2, h3, p { margin: 0 }
 .masthead { display: flex; flex-wrap: wrap; align-items: center; gap: .25rem 1rem; padding-block: .7rem }
 .masthead h1 { display: flex; align-items: center; gap: .5rem; font-size: 1.45rem }
 .masthead h1 svg { color: var(--downstream) }
-.tools { display: flex }
-.site { margin-inline-end: auto; color: var(--muted-foreground) }
+.tools { display: flex; flex-wrap: wrap }
+.masthead > :has(+ .tools) { margin-inline-end: auto }
+.site { color: var(--muted-foreground) }
 
 main { display: grid; grid-template-columns: minmax(0, 1fr) 21rem; gap: 1rem; align-items: start }
 

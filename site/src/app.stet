@@ -8,6 +8,7 @@ import ./panels/briefing { Briefing }
 import ./panels/causes { CauseChart, Causes }
 import ./panels/controls { Controls }
 import ./panels/field_guide { FieldGuide, FieldGuideDialog }
+import ./panels/logbook_page { LogbookPage }
 import ./panels/notebook_page { NotebookPage }
 import ./panels/river_chooser { RiverChooser }
 import ./panels/shares { Shares }
@@ -17,6 +18,7 @@ import ./picture/scene { Scene }
 import ./rules/channels { RiverNumber }
 import ./rules/debrief { Debrief }
 import ./rules/reach { Reach }
+import ./screen
 
 // Nothing can be entered, or called blind, until the logbook has been read.
 view Page() {
@@ -25,8 +27,14 @@ view Page() {
   <div class="page" on.keydown={keys.press(event)}>
     <Masthead/>
     <main>
-      if outing.phase == :finished { <Debriefing/> } else { <Fieldwork/> }
-      if outing.phase == :arriving { <FieldGuide/> } else { <NotebookPage/> }
+      if outing.phase == :finished { <Debriefing/> }
+      match screen.showing {
+        :river => {
+          if outing.phase != :finished { <Fieldwork/> }
+          if outing.phase == :arriving { <FieldGuide/> } else { <NotebookPage/> }
+        }
+        :logbook => <LogbookPage/>
+      }
     </main>
     <dialog.ConfirmDialog/>
   </div>
@@ -38,13 +46,18 @@ view Masthead() {
 
   <header class="masthead">
     <h1><Icon name={icons.waves}/>"Wading a Stream Gauging"</h1>
-    <p class="site">"{outing.reach.title} · No. {outing.number}"</p>
+    if screen.showing == :river {
+      <p class="site">"{outing.reach.title} · No. {outing.number}"</p>
+    }
     <div class="tools">
       <button class="ghost" aria-pressed={headset.is_on} on.click={headset.toggle()}>
         <Icon name={if headset.is_on { icons.volume_2 } else { icons.volume_x }}/>"Clicks"
       </button>
       <button class="ghost" on.click={@is_reading_guide = true}>
         <Icon name={icons.book_open}/>"Field guide"
+      </button>
+      <button id="open-logbook" class="ghost" on.click={screen.show_logbook()}>
+        <Icon name={icons.notebook_text}/>"Logbook"
       </button>
       <button class="ghost" on.click={@is_choosing = true}>
         <Icon name={icons.map}/>"Choose a river"
@@ -66,6 +79,9 @@ view Fieldwork() {
 view Debriefing() {
   live findings = Debrief(outing.gauging)
   var cause = @findings.largest_cause()
+
+  // The view stays while she's in the logbook, so that she comes back to the cause that she chose.
+  if screen.showing != :river { return }
 
   <div class="stage">
     <Scene/>

@@ -53,10 +53,48 @@ pub fn finish(tab: BrowserTab) {
   tab.click("Finish anyway")
 }
 
-// Goes to river No. 1 of the kind that has this title.
-pub fn visit(tab: BrowserTab, title: Str) {
+// Goes to a river of the kind that has this title.
+pub fn visit(tab: BrowserTab, title: Str, number: Int = 1) {
   tab.click("Choose a river")
   tab.click(title)
-  tab.type("River number", "1")
+  tab.type("River number", "{number}")
   tab.click("Go there")
+}
+
+// Makes a plan's moves with the controls, at 0.6, and doesn't stay to watch the counts.
+pub fn follow(tab: BrowserTab, plan: [Move]) {
+  for move in plan {
+    match move {
+      :stretch_tape => tab.click("Stretch the tape")
+      :sound(at) => {
+        tab.type("Place on the tape", "{at}")
+        tab.press("s")
+      }
+      :count(_, _, seconds) => {
+        if not tab.is_visible(css("[aria-pressed=true]", text: "{seconds}")) {
+          tab.click("{seconds}")
+        }
+
+        tab.press("c")
+      }
+      :finish => {
+        tab.click("Finish, and see the river")
+        if tab.is_visible("Finish anyway") { tab.click("Finish anyway") }
+      }
+    }
+  }
+}
+
+// Goes to a river, follows a plan there, and finishes.
+pub fn gauge(tab: BrowserTab, title: Str, number: Int, plan: [Move]) {
+  visit(tab, title, number: number)
+  follow(tab, plan + [Move.finish])
+}
+
+// Opens the logbook, reads what matches, and goes back.
+pub fn in_logbook(tab: BrowserTab, selector: Str) -> List<Text> {
+  tab.click("Logbook")
+  texts = tab.texts(css("#logbook {selector}"))
+  tab.click("Back to your gauging")
+  texts
 }

@@ -2,6 +2,7 @@
 import widgets/shortcuts { Command }
 import ./outing
 import ./rules/meter { Height }
+import ./screen
 
 pub type Shortcut = step(marks: Int) | sound | count | hold_at(Height)
 
@@ -20,7 +21,7 @@ pub const commands: List<Command<Shortcut>> = [
 var listener = shortcuts.Listener()
 
 pub fn press(event: KeyEvent) {
-  if outing.phase != :wading { return }
+  if outing.phase != :wading or screen.showing != :river { return }
   shortcut = @listener.press(event, commands) else return
   match shortcut {
     :step(marks) => outing.step(marks)

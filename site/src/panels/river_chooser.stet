@@ -5,6 +5,7 @@ import ../outing
 import ../records
 import ../rules/channels { RiverNumber }
 import ../rules/reach { Reach, briefing }
+import ../screen
 import ./verdict { Stars }
 
 pub view RiverChooser(on.close) {
@@ -13,6 +14,7 @@ pub view RiverChooser(on.close) {
 
   fn go() {
     outing.visit(@chosen, @number else outing.another_number())
+    if screen.showing != :river { screen.show_river() }
     on.close()
   }
 

@@ -1,0 +1,108 @@
+// The logbook as the trainee sees it, with the newest entry first.
+import fields
+import icons { Icon }
+import locale
+import extra/data_table { column }
+import ../figures { cubic_meters, minutes, percent, signed_percent }
+import ../outing
+import ../rules/entry { Entry }
+import ../rules/logbook { Logbook }
+import ../screen
+import ./verdict { Stars }
+
+data Row {
+  number: Int,
+  date: Text,
+  river: Text,
+  kind_of_try: Text,
+  counts: Int,
+  worked: Text,
+  reported: Text,
+  true_flow: Text = "",
+  error: Text = "",
+  scatter: Text = "",
+  cause: Text = "",
+  stars: Int? = none,
+}
+
+Row is fields.Fields
+
+fn row_for(entry: Entry, logbook: Logbook) -> Row {
+  row = Row {
+    number: entry.number,
+    date: locale.date(entry.date),
+    river: "{entry.reach.title} No. {entry.river_number}",
+    kind_of_try: if logbook.is_blind(entry) { "Blind" } else { "Repeat" },
+    counts: entry.counts,
+    worked: minutes(entry.seconds),
+    reported: cubic_meters(entry.reported),
+  }
+
+  outcome = entry.outcome else return row
+  Row {
+    ..row,
+    true_flow: cubic_meters(outcome.true_flow),
+    error: signed_percent(entry.reported - outcome.true_flow, outcome.true_flow),
+    scatter: percent(outcome.scatter),
+    cause: outcome.cause.label,
+    stars: Int(outcome.stars),
+  }
+}
+
+pub view LogbookPage() {
+  <section id="logbook" class="paper panel logbook" aria-label="Your logbook" tabindex="-1">
+    <header>
+      <h2>"Logbook"</h2>
+      <button class="primary" on.click={screen.show_river()}>"Back to your gauging"</button>
+    </header>
+    <Missing/>
+    if outing.logbook.entries.is_empty() {
+      <p class="muted">
+        "There are no entries yet. Each gauging that you finish or abandon makes one."
+      </p>
+    } else {
+      <Entries logbook={outing.logbook}/>
+    }
+  </section>
+}
+
+view Missing() {
+  live missing = outing.logbook.last_number() - outing.logbook.entries.size
+
+  if @missing > 0 {
+    <p class="alert warning">
+      <Icon name={icons.triangle_alert}/>
+      "This browser couldn't read {@missing.with_noun("entry", "entries")}. Reloading may help."
+    </p>
+  }
+}
+
+view Entries(logbook: Logbook) {
+  live rows = logbook.entries.reversed().map(entry => row_for(entry, logbook))
+  live columns = [
+    column("number", "Entry", sortable: false),
+    column("date", "Date", sortable: false),
+    column("river", "River", sortable: false),
+    column("kind_of_try", "Try", sortable: false),
+    column("counts", "Counts", sortable: false, numeric: true),
+    column("worked", "Time", sortable: false, numeric: true),
+    column("reported", "Total, m³/s", sortable: false, numeric: true),
+    column("true_flow", "True, m³/s", sortable: false, numeric: true),
+    column("error", "Error", sortable: false, numeric: true),
+    column("scatter", "Scatter", sortable: false, numeric: true),
+    column("cause", "Largest cause", sortable: false),
+    column("stars", "Result", sortable: false),
+  ]
+  live table = data_table.table(@rows, row => "{row.number}", @columns)
+
+  <data_table.Table table={@table} label="Entries" cards={false}>
+    view cell(row, field) {
+      match field {
+        "number" => "Entry {row.number}"
+        "stars" => if row.stars is some(stars) { <Stars count={stars}/> } else { "Abandoned" }
+        else => "{@table.cell_text(row, field)}"
+      }
+    }
+  </data_table.Table>
+  if @table.page_count > 1 { <data_table.Footer table={@table}/> }
+}
