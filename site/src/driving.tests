@@ -14,10 +14,15 @@ pub fn wading() -> BrowserTab {
 data SavedVisit { reach: Reach, number: Int, moves: List<Move> }
 SavedVisit is Json
 
+// A visit as the release before the logbook saved it.
+pub fn saved_visit(reach: Reach, number: Int, moves: [Move]) -> Text {
+  json.encode(SavedVisit { reach, number, moves })
+}
+
 // Opens the page as if she had made these moves on an earlier day.
 pub fn resumed(reach: Reach, number: Int, moves: [Move]) -> BrowserTab {
   tab = open_tab("/")
-  tab.store(:unsent, "stream-gauging.visit", json.encode(SavedVisit { reach, number, moves }))
+  tab.store(:unsent, "stream-gauging.visit", saved_visit(reach, number, moves))
   tab.reload()
   tab
 }
