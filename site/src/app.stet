@@ -12,6 +12,7 @@ import ./panels/logbook_page { LogbookPage }
 import ./panels/notebook_page { NotebookPage }
 import ./panels/river_chooser { RiverChooser }
 import ./panels/shares { Shares }
+import ./panels/tries { LastTry, TryBadge }
 import ./panels/verdict { Verdict }
 import ./picture/currents { Legend }
 import ./picture/scene { Scene }
@@ -48,6 +49,7 @@ view Masthead() {
     <h1><Icon name={icons.waves}/>"Wading a Stream Gauging"</h1>
     if screen.showing == :river {
       <p class="site">"{outing.reach.title} · No. {outing.number}"</p>
+      <TryBadge is_blind={outing.is_blind}/>
     }
     <div class="tools">
       <button class="ghost" aria-pressed={headset.is_on} on.click={headset.toggle()}>
@@ -89,18 +91,20 @@ view Debriefing() {
     <CauseChart debrief={@findings} cause={@cause}/>
   </div>
   <div class="findings">
-    <Verdict debrief={@findings}/>
+    <Verdict debrief={@findings}>
+      if outing.entry is some(entry) { <LastTry entry={entry}/> }
+    </Verdict>
     <Causes debrief={@findings} cause={edit @cause}/>
     <div class="onward">
       <button on.click={set_out(outing.reach, outing.number)}>"Gauge it again"</button>
-      <button class="primary" on.click={set_out(outing.reach.next(), outing.another_number())}>
+      <button class="primary" on.click={set_out(outing.reach.next(), none)}>
         "On to {outing.reach.next().title}"
       </button>
     </div>
   </div>
 }
 
-fn set_out(reach: Reach, number: RiverNumber) {
+fn set_out(reach: Reach, number: RiverNumber?) {
   outing.visit(reach, number)
   Window.focus("stretch")
 }

@@ -1,8 +1,10 @@
 // Helpers for the page's tests. The page opens on Alder Run No. 1.
 import json { Json }
 import test_tabs { BrowserTab, css, open_tab, role, wait }
+import ./rules/entry { Entry }
 import ./rules/gauging { Move }
 import ./rules/reach { Reach }
+import ./rules/visit { Visit }
 
 pub fn wading() -> BrowserTab {
   tab = open_tab("/")
@@ -102,4 +104,12 @@ pub fn in_logbook(tab: BrowserTab, selector: Str) -> List<Text> {
   texts = tab.texts(css("#logbook {selector}"))
   tab.click("Back to your gauging")
   texts
+}
+
+// Opens the page with these entries in the logbook, which it then files.
+pub fn with_entries(entries: [Entry]) -> BrowserTab {
+  tab = open_tab("/")
+  tab.store(:unsent, "stream-gauging.visit", json.encode(Visit { latest: entries }))
+  tab.reload()
+  tab
 }

@@ -22,6 +22,8 @@ pub fn signed_percent(part: Int, whole: Int) -> Text {
   if tenths > 0 { "+{percent(tenths)}" } else { percent(tenths) }
 }
 
+pub fn stars(count: Int) -> Text { count.with_noun("star", "stars") }
+
 pub fn minutes(seconds: Int) -> Text { "{seconds / 60}:{(seconds % 60).zero_pad(2)}" }
 
 expect meters(5) == "0.05" and meters(1020) == "10.20"

@@ -75,16 +75,29 @@ pub live entry = if @phase == :finished {
   none
 }
 
+pub live is_blind = if @entry is some(own) {
+  @logbook.is_blind(own)
+} else {
+  @logbook.would_be_blind(@reach, @number)
+}
+
 fn play(move: Move) {
   if @booked.refusal(move) is none { @saved.change(it => it.moves.push(move)) }
 }
 
-pub fn visit(kind: Reach, river_number: RiverNumber) {
+// With no number, it picks a river that would be blind, if there is one.
+pub fn visit(kind: Reach, river_number: RiverNumber?) {
   end_count()
   @height = :middle
   (filed, is_on_disk, date) = (archive.filed, archive.is_on_disk, today())
+  start = another_number()
   @saved.change(it => {
-    it.leave_for(kind, river_number, filed, date)
+    if river_number is some(chosen) {
+      it.leave_for(kind, chosen, filed, date)
+    } else {
+      it.leave_for_any(kind, start, filed, date)
+    }
+
     if is_on_disk { it.forget_filed(filed) }
   })
 }
@@ -93,7 +106,7 @@ pub fn visit(kind: Reach, river_number: RiverNumber) {
 fn today() -> Date { locale.local_date(Clock.now()) else time.date(Clock.now()) }
 
 // Picks any river number but the present one.
-pub fn another_number() -> RiverNumber {
+fn another_number() -> RiverNumber {
   (@number + Random.below(last_river_number - 1)) % last_river_number + 1
 }
 

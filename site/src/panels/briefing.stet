@@ -10,6 +10,13 @@ pub view Briefing() {
       "Your notebook makes each station a strip, and adds up " <b>"width × depth × speed"</b> "."
     </p>
     <p class="aside"><b>"{outing.reach.title}. "</b>{briefing(outing.reach)}</p>
+    <p id="try-note" class="muted">
+      if outing.is_blind {
+        "This is a blind try, so it counts toward being signed off."
+      } else {
+        "This is a repeat, so it doesn't count toward being signed off."
+      }
+    </p>
     <dl class="limits">
       <div><dt>"counts of the meter"</dt><dd>"{outing.reach.counts}"</dd></div>
       <div><dt>"minutes until it rises"</dt><dd>"{outing.reach.steady_minutes}"</dd></div>

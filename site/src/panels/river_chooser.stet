@@ -13,7 +13,7 @@ pub view RiverChooser(on.close) {
   var number: RiverNumber? = none
 
   fn go() {
-    outing.visit(@chosen, @number else outing.another_number())
+    outing.visit(@chosen, @number)
     if screen.showing != :river { screen.show_river() }
     on.close()
   }
@@ -45,7 +45,9 @@ pub view RiverChooser(on.close) {
           placeholder="Any"
           value={edit @number}
         />
-        <small>"A friend who picks the same kind and number gets the same river."</small>
+        <small>
+          "Leave it blank for a river that's new to you. A friend who picks the same kind and number gets the same river."
+        </small>
       </label>
       if outing.has_unfinished_work {
         <p class="alert warning">

@@ -10,7 +10,7 @@ table headline(stars: Int) -> Str {
   else => "The river won this one"
 }
 
-pub view Verdict(debrief: Debrief) {
+pub view Verdict(debrief: Debrief, children: view()) {
   <section id="verdict" class="paper panel" aria-label="Result" tabindex="-1">
     <h2>{headline(debrief.stars())} <Stars count={debrief.stars()}/></h2>
     <dl class="limits">
@@ -31,6 +31,7 @@ pub view Verdict(debrief: Debrief) {
       }
     </ul>
     <Scatter debrief={debrief}/>
+    children()
   </section>
 }
 

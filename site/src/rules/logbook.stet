@@ -1,5 +1,5 @@
 // The logbook's entries in order, and which of them were blind.
-import ./channels { RiverNumber }
+import ./channels { RiverNumber, last_river_number }
 import ./entry { Entry }
 import ./reach { Reach }
 
@@ -48,6 +48,29 @@ pub fn Logbook.would_be_blind(self, reach: Reach, river_number: RiverNumber) -> 
     == every entry in @entries { entry.reach != reach or entry.river_number != river_number }
 
   not @entries.any(entry => entry.is_at(reach, river_number))
+}
+
+// The first river from `start` on, going around, that would be blind. It's only `avoided` if that's
+// the last one left, and it's `start` if there are none.
+pub fn Logbook.blind_river(
+  self,
+  reach: Reach,
+  start: RiverNumber,
+  avoided: RiverNumber,
+) -> RiverNumber {
+  claim every number: RiverNumber {
+    if @would_be_blind(reach, number) { @would_be_blind(reach, result) }
+  }
+
+  for number in start..=last_river_number {
+    if number != avoided and @would_be_blind(reach, number) { return number }
+  }
+
+  for number in 1..start {
+    if number != avoided and @would_be_blind(reach, number) { return number }
+  }
+
+  if @would_be_blind(reach, avoided) { avoided } else { start }
 }
 
 pub fn Logbook.is_blind(self, entry: Entry) -> Bool {

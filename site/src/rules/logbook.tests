@@ -22,3 +22,21 @@ test "her last try at a river is the latest earlier one that she finished" {
   ])
   expect logbook.entries.map(entry => logbook.last_try(entry)?.number else 0) == [0, 0, 2, 0, 3, 3]
 }
+
+test "the search for a blind river goes around, and settles for a repeat only when none is left" {
+  logbook = logbook_of([(:run, 9998, 3), (:run, 9999, none), (:run, 1, 0), (:bend, 2, 0)])
+  expect logbook.blind_river(:run, 9998, 7) == 2 and logbook.blind_river(:run, 9998, 2) == 3
+  expect logbook.blind_river(:bend, 9998, 7) == 9998
+}
+
+test "the last blind river is found, even if it's the one that she's leaving" {
+  set_time_limit(120s)
+  var tries = List<fixtures.Try>()
+  for number in 1..=last_river_number {
+    if number != 5000 { tries.push((:run, number, 0)) }
+  }
+
+  logbook = logbook_of(tries)
+  expect logbook.blind_river(:run, 5001, 5000) == 5000
+  expect logbook_of(tries + [(:run, 5000, 0)]).blind_river(:run, 77, 5000) == 77
+}

@@ -50,6 +50,19 @@ pub fn Visit.leave_for(edit self, reach: Reach, number: RiverNumber, filed: Logb
   self = Visit { reach, number, latest: @latest }
 }
 
+// The river is picked once she has left, since leaving may make this one a repeat.
+pub fn Visit.leave_for_any(
+  edit self,
+  reach: Reach,
+  start: RiverNumber,
+  filed: Logbook,
+  today: Date,
+) {
+  left = @number
+  @leave_for(reach, start, filed, today)
+  @number = filed.including(@latest).blind_river(reach, start, left)
+}
+
 fn Visit.enter(edit self, filed: Logbook, today: Date) {
   next = filed.including(@latest).last_number() + 1
   @latest.push(Entry(next, today, @reach, @number, @moves))

@@ -65,3 +65,10 @@ test "only the newest of the filed entries stays, and numbers the next in a tab 
   visit.finish(Logbook(), today)
   expect visit.latest.map(entry => entry.number) == [3, 4]
 }
+
+test "any river is neither one that's filed nor the one that she has just abandoned" {
+  filed = fixtures.logbook_of([(:run, 6, 3)])
+  var visit = Visit { number: 7, moves: [:stretch_tape, :sound(500)] }
+  visit.leave_for_any(:run, 6, filed, today)
+  expect visit.number == 8 and visit.latest.map(entry => entry.number) == [2]
+}

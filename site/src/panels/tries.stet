@@ -1,0 +1,21 @@
+// Whether a gauging is blind or a repeat, and how a repeat went the last time.
+import ../figures { percent, signed_percent, stars }
+import ../outing
+import ../rules/entry { Entry }
+
+pub view TryBadge(is_blind: Bool) {
+  <span id="try" class="badge" class.primary={is_blind}>
+    if is_blind { "Blind" } else { "Repeat" }
+  </span>
+}
+
+pub view LastTry(entry: Entry) {
+  last = outing.logbook.last_try(entry) else return
+  outcome = last.outcome else return
+  error = signed_percent(last.reported - outcome.true_flow, outcome.true_flow)
+
+  <p id="last-try" class="aside">
+    <b>"Last time here"</b>
+    ", in entry {last.number}: error {error}, scatter {percent(outcome.scatter)}, {stars(outcome.stars)}."
+  </p>
+}
