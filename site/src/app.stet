@@ -12,6 +12,7 @@ import ./panels/logbook_page { LogbookPage }
 import ./panels/notebook_page { NotebookPage }
 import ./panels/river_chooser { RiverChooser }
 import ./panels/shares { Shares }
+import ./panels/standing { SignedOff }
 import ./panels/tries { LastTry, TryBadge }
 import ./panels/verdict { Verdict }
 import ./picture/currents { Legend }
@@ -92,7 +93,10 @@ view Debriefing() {
   </div>
   <div class="findings">
     <Verdict debrief={@findings}>
-      if outing.entry is some(entry) { <LastTry entry={entry}/> }
+      if outing.entry is some(entry) {
+        <LastTry entry={entry}/>
+        <SignedOff entry={entry}/>
+      }
     </Verdict>
     <Causes debrief={@findings} cause={edit @cause}/>
     <div class="onward">

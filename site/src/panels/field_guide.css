@@ -1,7 +1,7 @@
 .guide-notes {
   display: grid;
   grid-column: 1 / -1;
-  grid-template-columns: repeat(auto-fit, minmax(15rem, 1fr));
+  grid-template-columns: repeat(auto-fit, minmax(min(19rem, 100%), 1fr));
   gap: 1rem 2rem;
   padding-block: .5rem;
 }

@@ -5,6 +5,7 @@ import widgets/shortcuts
 import ../keys
 import ../rules/meter { millimeters_per_turn }
 import ../rules/reach { Reach, scatter_percent }
+import ../rules/sign_off { stars_to_sign_off }
 
 pub view FieldGuide() {
   <div class="guide-notes">
@@ -40,6 +41,21 @@ pub view FieldGuide() {
         "also keep each cause of error within 2%, and the scatter within {scatter_percent(:run)}%, or "
         "{scatter_percent(:storm)}% on {Reach.storm.title}. The scatter adds up the sizes of your strips' "
         "short-count errors, so they can't cancel."
+      </p>
+    </div>
+    <div>
+      <h3><Icon name={icons.notebook_text}/>"Gauge it blind"</h3>
+      <p>
+        "Your logbook gets an entry for each gauging that you finish, or abandon after a sounding. "
+        "A try is blind if that river has no entry yet, and after that it's a repeat."
+      </p>
+    </div>
+    <div>
+      <h3><Icon name={icons.badge_check}/>"Get signed off"</h3>
+      <p>
+        "You're signed off on a kind of river, for good, once three blind tries in a row on it earn at least "
+        "{stars_to_sign_off} stars between them. An abandoned one counts as no stars. Repeats and other kinds "
+        "neither help nor break the run."
       </p>
     </div>
   </div>

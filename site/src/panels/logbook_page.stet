@@ -8,6 +8,7 @@ import ../outing
 import ../rules/entry { Entry }
 import ../rules/logbook { Logbook }
 import ../screen
+import ./standing { Standings }
 import ./verdict { Stars }
 
 data Row {
@@ -56,6 +57,7 @@ pub view LogbookPage() {
       <button class="primary" on.click={screen.show_river()}>"Back to your gauging"</button>
     </header>
     <Missing/>
+    <Standings/>
     if outing.logbook.entries.is_empty() {
       <p class="muted">
         "There are no entries yet. Each gauging that you finish or abandon makes one."

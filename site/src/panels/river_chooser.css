@@ -14,7 +14,7 @@ form { max-width: none }
   cursor: pointer;
 }
 .reach:has(:checked) { border-color: var(--primary); background: var(--muted) }
-.reach small { grid-column: 2 / -1 }
+.reach small, .reach :global(.standing) { grid-column: 2 / -1 }
 .reach input { grid-area: 1 / 1 }
 .reach b { grid-area: 1 / 2 }
 .reach :global(.stars) { grid-area: 1 / 3 }

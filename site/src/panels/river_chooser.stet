@@ -6,6 +6,7 @@ import ../records
 import ../rules/channels { RiverNumber }
 import ../rules/reach { Reach, briefing }
 import ../screen
+import ./standing { Standing }
 import ./verdict { Stars }
 
 pub view RiverChooser(on.close) {
@@ -34,6 +35,7 @@ pub view RiverChooser(on.close) {
             <b>{reach.title}</b>
             <Stars count={records.best_stars(reach)}/>
             <small>{briefing(reach)}</small>
+            <Standing reach={reach}/>
           </label>
         }
       </div>
