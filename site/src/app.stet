@@ -5,20 +5,16 @@ import ./headset
 import ./keys
 import ./outing
 import ./panels/briefing { Briefing }
-import ./panels/causes { CauseChart, Causes }
 import ./panels/controls { Controls }
+import ./panels/debrief_page { DebriefPage }
 import ./panels/field_guide { FieldGuide, FieldGuideDialog }
 import ./panels/logbook_page { LogbookPage }
 import ./panels/notebook_page { NotebookPage }
 import ./panels/river_chooser { RiverChooser }
 import ./panels/shares { Shares }
-import ./panels/standing { SignedOff }
-import ./panels/tries { LastTry, TryBadge }
-import ./panels/verdict { Verdict }
-import ./picture/currents { Legend }
+import ./panels/tries { TryBadge }
 import ./picture/scene { Scene }
 import ./rules/channels { RiverNumber }
-import ./rules/debrief { Debrief }
 import ./rules/reach { Reach }
 import ./screen
 
@@ -33,7 +29,11 @@ view Page() {
       match screen.showing {
         :river => {
           if outing.phase != :finished { <Fieldwork/> }
-          if outing.phase == :arriving { <FieldGuide/> } else { <NotebookPage/> }
+          if outing.phase == :arriving {
+            <FieldGuide/>
+          } else {
+            <NotebookPage gauging={outing.gauging}/>
+          }
         }
         :logbook => <LogbookPage/>
       }
@@ -80,32 +80,14 @@ view Fieldwork() {
 }
 
 view Debriefing() {
-  live findings = Debrief(outing.gauging)
-  var cause = @findings.largest_cause()
-
-  // The view stays while she's in the logbook, so that she comes back to the cause that she chose.
-  if screen.showing != :river { return }
-
-  <div class="stage">
-    <Scene/>
-    <Legend/>
-    <CauseChart debrief={@findings} cause={@cause}/>
-  </div>
-  <div class="findings">
-    <Verdict debrief={@findings}>
-      if outing.entry is some(entry) {
-        <LastTry entry={entry}/>
-        <SignedOff entry={entry}/>
-      }
-    </Verdict>
-    <Causes debrief={@findings} cause={edit @cause}/>
+  <DebriefPage gauging={outing.gauging} entry={outing.entry} is_hidden={screen.showing != :river}>
     <div class="onward">
       <button on.click={set_out(outing.reach, outing.number)}>"Gauge it again"</button>
       <button class="primary" on.click={set_out(outing.reach.next(), none)}>
         "On to {outing.reach.next().title}"
       </button>
     </div>
-  </div>
+  </DebriefPage>
 }
 
 fn set_out(reach: Reach, number: RiverNumber?) {

@@ -3,7 +3,6 @@ import fields
 import icons { Icon }
 import extra/data_table { column }
 import ../figures { cubic_meters, meters, meters_per_second, percent, span }
-import ../outing
 import ../rules/advice { station_in_gap, station_to_try }
 import ../rules/gauging { Gauging }
 import ../rules/meter { Height }
@@ -59,8 +58,9 @@ fn figure(field: Str, label: Str) -> data_table.Column {
   column(field, label, sortable: false, numeric: true)
 }
 
-pub view NotebookPage() {
-  live rows = outing.tally.lines.map(line => row_for(line, outing.gauging))
+pub view NotebookPage(gauging: Gauging) {
+  live tally = gauging.tally()
+  live rows = @tally.lines.map(line => row_for(line, gauging))
   live columns = [
     figure("station", "Station, m"),
     column("counts", "Turns", sortable: false),
@@ -94,11 +94,11 @@ pub view NotebookPage() {
         }
       }
     </data_table.Table>
-    if not outing.wide_gaps.is_empty() { <WideGaps/> }
-    <Uncounted/>
+    <WideGaps gauging={gauging}/>
+    <Uncounted stations={gauging.notebook.stations}/>
     <p id="sum">
-      "{cubic_meters(outing.tally.downstream())} downstream − {cubic_meters(outing.tally.upstream())} upstream = "
-      <b>"{cubic_meters(outing.tally.total)} m³/s"</b>
+      "{cubic_meters(@tally.downstream())} downstream − {cubic_meters(@tally.upstream())} upstream = "
+      <b>"{cubic_meters(@tally.total)} m³/s"</b>
     </p>
   </section>
 }
@@ -121,22 +121,26 @@ view Note(row: Row) {
   </span>
 }
 
-view WideGaps() {
+view WideGaps(gauging: Gauging) {
+  live gaps = gauging.notebook.wide_gaps()
+
+  if @gaps.is_empty() { return }
+
   <div id="gaps" class="aside">
     <p>"Wide gaps, where over a sixth of the water's width has no count:"</p>
     <ul>
-      for gap in outing.wide_gaps key gap.from {
+      for gap in @gaps key gap.from {
         <li>
           <b>"{span(gap.from, gap.to)} m"</b>
-          if station_in_gap(outing.gauging, gap) is some(at) { <TryLink at={at}/> }
+          if station_in_gap(gauging, gap) is some(at) { <TryLink at={at}/> }
         </li>
       }
     </ul>
   </div>
 }
 
-view Uncounted() {
-  live soundings = outing.gauging.notebook.stations.filter(station => not station.is_metered())
+view Uncounted(stations: [Station]) {
+  live soundings = stations.filter(station => not station.is_metered())
 
   if not @soundings.is_empty() {
     entries = @soundings.map(station => "{meters(station.depth)} m deep at {meters(station.at)} m")

@@ -1,7 +1,6 @@
 import test_tabs { BrowserTab, css, open_tab }
 import ../driving { follow, in_logbook, text_of, visit, with_entries }
 import ../rules/fixtures { logbook_of, plan_b }
-import ../rules/gauging { Move }
 
 with test_tabs
 

@@ -1,5 +1,6 @@
 // The main picture, layer by layer from the back, and what the pointer does in it.
 import ../outing
+import ../rules/gauging { Gauging }
 import ./currents { Currents }
 import ./cutaway { Earth, Murk, MurkGradient }
 import ./frame
@@ -20,9 +21,6 @@ pub view Scene() {
   live river = outing.river
   live is_arriving = outing.phase == :arriving
   live reel_at = if @is_arriving { @held_at else idle_reel_at } else { F64(@river.tape_length) }
-
-  // The debrief shows the river as it was on arrival.
-  live drawn_rise = if outing.phase == :finished { 0.0 } else { outing.gauging.rise() }
 
   fn hold(event: PointerEvent) {
     at = frame.tape_at(@river, event.x * frame.width / event.width)
@@ -45,12 +43,16 @@ pub view Scene() {
     on.pointerup={release()}
     on.pointercancel={@held_at = none}
   >
-    <Landscape river={@river} rise={@drawn_rise}/>
-    <Weather gauging={outing.gauging}/>
-    <Earth river={@river}/>
-    <Tape river={@river} reel_at={@reel_at} is_loose={@is_arriving}/>
-    if outing.phase == :finished { <Uncovered/> } else { <AtWork/> }
+    <Backdrop gauging={outing.gauging} rise={outing.gauging.rise()} reel_at={@reel_at}/>
+    <AtWork/>
   </svg>
+}
+
+view Backdrop(gauging: Gauging, rise: F64, reel_at: F64) {
+  <Landscape river={gauging.river} rise={rise}/>
+  <Weather gauging={gauging}/>
+  <Earth river={gauging.river}/>
+  <Tape river={gauging.river} reel_at={reel_at} is_loose={gauging.phase == :arriving}/>
 }
 
 view AtWork() {
@@ -78,8 +80,14 @@ view AtWork() {
   }
 }
 
-view Uncovered() {
-  <Currents river={outing.river}/>
-  <Strips river={outing.river} lines={outing.tally.lines} is_outline={true}/>
-  <Counts river={outing.river} stations={outing.gauging.notebook.stations}/>
+// The debrief shows the river as it was on arrival, and the pointer does nothing there.
+pub view UncoveredScene(gauging: Gauging) {
+  live river = gauging.river
+
+  <svg class="scene" viewBox="0 0 {frame.width} {frame.height}" role="img" aria-label="The river">
+    <Backdrop gauging={gauging} rise={0.0} reel_at={F64(@river.tape_length)}/>
+    <Currents river={@river}/>
+    <Strips river={@river} lines={gauging.tally().lines} is_outline={true}/>
+    <Counts river={@river} stations={gauging.notebook.stations}/>
+  </svg>
 }
