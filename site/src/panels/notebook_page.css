@@ -28,9 +28,14 @@
 
   /* The turns and the span make way for the multiplication. */
   .notebook :global(tr > :is(:nth-child(2), :nth-child(3))) { display: none }
-  .notebook :global(table) { grid-template-columns: repeat(6, auto) }
+  .notebook :global(table) { grid-template-columns: repeat(6, minmax(min-content, auto)) }
 
   .note { gap: 0 .6rem; font-size: .75rem }
   .note :global(button) { font-size: inherit }
   .note :global(svg) { display: none }
+}
+
+@media (max-width: 24rem) {
+  .notebook { padding-inline: .7rem }
+  .notebook :global(td), .notebook :global(th) { padding-inline: .15rem; font-size: .75rem }
 }

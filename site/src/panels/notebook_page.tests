@@ -90,9 +90,10 @@ test "no note or gap is cut off on any phone, however long the figures beside it
   expect tab.is_visible(css(".note:has(.upstream):has(.flagged):has(button)"))
   for is_finished in [false, true] {
     if is_finished { driving.finish(tab) }
-    for width in [320, 360, 390, 430, 640] {
+    for width in [320, 360, 385, 390, 430, 640] {
       tab.resize(width, 800)
       check_nothing_is_cut_off(tab)
+      expect not tab.overflows_horizontally(css(".data-table, td"))
     }
   }
 }
