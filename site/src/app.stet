@@ -10,6 +10,7 @@ import ./panels/debrief_page { DebriefPage }
 import ./panels/field_guide { FieldGuide, FieldGuideDialog }
 import ./panels/logbook_page { LogbookPage }
 import ./panels/notebook_page { NotebookPage }
+import ./panels/old_entry { OldEntry }
 import ./panels/river_chooser { RiverChooser }
 import ./panels/shares { Shares }
 import ./panels/tries { TryBadge }
@@ -32,10 +33,15 @@ view Page() {
           if outing.phase == :arriving {
             <FieldGuide/>
           } else {
-            <NotebookPage gauging={outing.gauging}/>
+            <NotebookPage gauging={outing.gauging} has_links={true}/>
           }
         }
-        :logbook => <LogbookPage/>
+        :logbook(from_entry) => <LogbookPage from_entry={from_entry}/>
+        :entry(number) => {
+          for entry in outing.logbook.entries if entry.number == number {
+            <OldEntry entry={entry}/>
+          }
+        }
       }
     </main>
     <dialog.ConfirmDialog/>

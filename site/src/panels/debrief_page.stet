@@ -10,7 +10,12 @@ import ./tries { LastTry }
 import ./verdict { Verdict }
 
 // While it's hidden, it still remembers which cause she chose.
-pub view DebriefPage(gauging: Gauging, entry: Entry?, is_hidden: Bool = false, children: view()) {
+pub view DebriefPage(
+  gauging: Gauging,
+  entry: read Entry?,
+  is_hidden: Bool = false,
+  children: view(),
+) {
   live findings = Debrief(gauging)
   var cause = @findings.largest_cause()
 

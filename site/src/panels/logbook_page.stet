@@ -2,7 +2,7 @@
 import fields
 import icons { Icon }
 import locale
-import extra/data_table { column }
+import extra/data_table { Query, column }
 import ../figures { cubic_meters, minutes, percent, signed_percent }
 import ../outing
 import ../rules/entry { Entry }
@@ -10,6 +10,8 @@ import ../rules/logbook { Logbook }
 import ../screen
 import ./standing { Standings }
 import ./verdict { Stars }
+
+const entries_per_page = 25
 
 data Row {
   number: Int,
@@ -50,7 +52,7 @@ fn row_for(entry: Entry, logbook: Logbook) -> Row {
   }
 }
 
-pub view LogbookPage() {
+pub view LogbookPage(from_entry: Int?) {
   <section id="logbook" class="paper panel logbook" aria-label="Your logbook" tabindex="-1">
     <header>
       <h2>"Logbook"</h2>
@@ -63,7 +65,7 @@ pub view LogbookPage() {
         "There are no entries yet. Each gauging that you finish or abandon makes one."
       </p>
     } else {
-      <Entries logbook={outing.logbook}/>
+      <Entries logbook={outing.logbook} from_entry={from_entry}/>
     }
   </section>
 }
@@ -79,7 +81,19 @@ view Missing() {
   }
 }
 
-view Entries(logbook: Logbook) {
+fn first_query(logbook: Logbook, from_entry: Int?) -> Query {
+  newer = if from_entry is some(number) {
+    logbook.entries.count(entry => entry.number > number)
+  } else {
+    0
+  }
+
+  Query { page: newer / entries_per_page + 1, page_size: entries_per_page }
+}
+
+view Entries(logbook: Logbook, from_entry: Int?) {
+  var query = first_query(logbook, from_entry)
+
   live rows = logbook.entries.reversed().map(entry => row_for(entry, logbook))
   live columns = [
     column("number", "Entry", sortable: false),
@@ -95,12 +109,17 @@ view Entries(logbook: Logbook) {
     column("cause", "Largest cause", sortable: false),
     column("stars", "Result", sortable: false),
   ]
-  live table = data_table.table(@rows, row => "{row.number}", @columns)
+  live table =
+    data_table.table(@rows, row => "{row.number}", @columns, @query, on.query: @query = value)
 
   <data_table.Table table={@table} label="Entries" cards={false}>
     view cell(row, field) {
       match field {
-        "number" => "Entry {row.number}"
+        "number" => {
+          <button id="entry-{row.number}" class="link" on.click={screen.show_entry(row.number)}>
+            "Entry {row.number}"
+          </button>
+        }
         "stars" => if row.stars is some(stars) { <Stars count={stars}/> } else { "Abandoned" }
         else => "{@table.cell_text(row, field)}"
       }

@@ -2,6 +2,7 @@ import test_tabs { css, open_tab }
 import ../driving { follow, in_logbook, text_of, visit, wading }
 import ../rules/fixtures { crossing, plan_b }
 import ../rules/gauging { Move }
+import ../rules/reach { Reach }
 
 with test_tabs
 
@@ -76,4 +77,16 @@ test "every figure in the logbook can be read without scrolling sideways, at any
     expect tab.texts(css("tbody tr:last-child > *")).size == 12
     expect not tab.overflows_horizontally(css("html, #logbook, .data-table, tbody tr > *"))
   }
+}
+
+test "a long logbook comes in pages, and she comes back from an entry to where she was" {
+  set_time_limit(120s)
+  tab = driving.with_entries(fixtures.logbook_of(List.filled(60, (Reach.run, 1, none))).entries)
+  tab.click("Logbook")
+  expect tab.texts(css("tbody button")) == List.filled_by(25, i => "Entry {60 - i}")
+  tab.click("Next page")
+  tab.click("Entry 35")
+  tab.click("Back to the logbook")
+  expect tab.is_focused("Entry 35")
+  expect tab.texts(css("tbody button")) == List.filled_by(25, i => "Entry {35 - i}")
 }

@@ -26,7 +26,7 @@ data Row {
 
 Row is fields.Fields
 
-fn row_for(line: Line, gauging: Gauging) -> Row {
+fn row_for(line: Line, gauging: Gauging, has_links: Bool) -> Row {
   (strip, vertical) = (line.strip, line.strip.vertical)
   station = gauging.notebook.station(vertical.at)
   Row {
@@ -40,7 +40,7 @@ fn row_for(line: Line, gauging: Gauging) -> Row {
     share: line.share.map(percent) else "–",
     is_upstream: vertical.speed < 0,
     is_flagged: line.is_flagged,
-    relief: station_to_try(gauging, strip),
+    relief: if has_links { station_to_try(gauging, strip) } else { none },
   }
 }
 
@@ -58,9 +58,10 @@ fn figure(field: Str, label: Str) -> data_table.Column {
   column(field, label, sortable: false, numeric: true)
 }
 
-pub view NotebookPage(gauging: Gauging) {
+// A link moves the trainee, so only the present gauging's notebook may have any.
+pub view NotebookPage(gauging: Gauging, has_links: Bool) {
   live tally = gauging.tally()
-  live rows = @tally.lines.map(line => row_for(line, gauging))
+  live rows = @tally.lines.map(line => row_for(line, gauging, has_links))
   live columns = [
     figure("station", "Station, m"),
     column("counts", "Turns", sortable: false),
@@ -94,7 +95,7 @@ pub view NotebookPage(gauging: Gauging) {
         }
       }
     </data_table.Table>
-    <WideGaps gauging={gauging}/>
+    <WideGaps gauging={gauging} has_links={has_links}/>
     <Uncounted stations={gauging.notebook.stations}/>
     <p id="sum">
       "{cubic_meters(@tally.downstream())} downstream − {cubic_meters(@tally.upstream())} upstream = "
@@ -121,7 +122,7 @@ view Note(row: Row) {
   </span>
 }
 
-view WideGaps(gauging: Gauging) {
+view WideGaps(gauging: Gauging, has_links: Bool) {
   live gaps = gauging.notebook.wide_gaps()
 
   if @gaps.is_empty() { return }
@@ -132,7 +133,7 @@ view WideGaps(gauging: Gauging) {
       for gap in @gaps key gap.from {
         <li>
           <b>"{span(gap.from, gap.to)} m"</b>
-          if station_in_gap(gauging, gap) is some(at) { <TryLink at={at}/> }
+          if has_links and station_in_gap(gauging, gap) is some(at) { <TryLink at={at}/> }
         </li>
       }
     </ul>
