@@ -1,9 +1,11 @@
 // The logbook as the trainee sees it, with the newest entry first.
+import browser
 import fields
 import icons { Icon }
 import locale
 import extra/data_table { Query, column }
 import ../figures { cubic_meters, minutes, percent, signed_percent }
+import ../handing_in { logbook_csv }
 import ../outing
 import ../rules/entry { Entry }
 import ../rules/logbook { Logbook }
@@ -56,6 +58,9 @@ pub view LogbookPage(from_entry: Int?) {
   <section id="logbook" class="paper panel logbook" aria-label="Your logbook" tabindex="-1">
     <header>
       <h2>"Logbook"</h2>
+      <button on.click={Files.download(File([logbook_csv(outing.logbook)], "logbook.csv"))}>
+        <Icon name={icons.download}/>"Download the logbook"
+      </button>
       <button class="primary" on.click={screen.show_river()}>"Back to your gauging"</button>
     </header>
     <Missing/>

@@ -1,0 +1,51 @@
+// The logbook as the file that she hands in.
+import csv
+import ./figures { cubic_meters, percent, signed_percent }
+import ./rules/logbook { Logbook }
+import ./rules/reach { Reach }
+import ./rules/sign_off { sign_off }
+
+const header: List<Text> = [
+  "entry", "date", "river", "number", "try", "counts", "seconds", "reported", "true", "error",
+  "scatter", "cause", "stars", "result",
+]
+
+pub fn logbook_csv(logbook: Logbook) -> Text {
+  signing_entries = Reach.all.filter_map(reach => sign_off(logbook, reach)?.third.number)
+  var out = csv.Writer.for_programs(',', line_ending: :lf)
+  out.write_row(header)
+  for entry in logbook.entries {
+    var cells: List<Text> = [
+      "{entry.number}",
+      "{entry.date}",
+      entry.reach.title,
+      "{entry.river_number}",
+      if logbook.is_blind(entry) { "blind" } else { "repeat" },
+      "{entry.counts}",
+      "{entry.seconds}",
+      bare(cubic_meters(entry.reported)),
+    ]
+
+    if entry.outcome is some(outcome) {
+      cells.extend([
+        bare(cubic_meters(outcome.true_flow)),
+        bare(signed_percent(entry.reported - outcome.true_flow, outcome.true_flow)),
+        bare(percent(outcome.scatter)),
+        outcome.cause.label,
+        "{outcome.stars}",
+        if signing_entries.has(entry.number) { "signed off" } else { "finished" },
+      ])
+    } else {
+      cells.extend(["", "", "", "", "", "abandoned"])
+    }
+
+    out.write_row(cells)
+  }
+
+  out.take_text()
+}
+
+// A figure as the page prints it, in the form that a spreadsheet reads as a number.
+fn bare(figure: Str) -> Text { figure.replace("−", "-").replace("+", "").replace("%", "") }
+
+expect bare("−0.4%") == "-0.4" and bare("+12.0%") == "12.0"

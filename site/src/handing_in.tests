@@ -1,0 +1,22 @@
+import test_tabs { open_tab }
+import ./rules/fixtures { logbook_of }
+
+test "with no entries, the download is the header alone" with test_tabs {
+  tab = open_tab("/")
+  tab.click("Logbook")
+  tab.click("Download the logbook")
+  [file] = tab.downloads() else panic("there isn't just one download")
+  expect file.name == "logbook.csv"
+  expect file.text()
+    == "entry,date,river,number,try,counts,seconds,reported,true,error,scatter,cause,stars,result\n"
+}
+
+test "only the entry that earned each sign-off is marked with it" {
+  logbook = logbook_of([
+    (:run, 1, 3), (:run, 2, 3), (:bend, 1, 3), (:run, 3, 3), (:run, 4, 3), (:bend, 1, none),
+    (:bend, 2, 3), (:bend, 3, 2),
+  ])
+  results = csv.rows(logbook_csv(logbook), ',').map(row => row[13])
+  expect results.join(",")
+    == "result,finished,finished,finished,signed off,finished,abandoned,finished,signed off"
+}
