@@ -13,13 +13,19 @@ pub fn Logbook.new() -> Logbook { Logbook { entries: [] } }
 
 // The same entry may be offered more than once, since it's saved in two places for a while.
 pub fn Logbook.including(self, offered: [Entry]) -> Logbook {
-  claim every entry in @entries { result.entries.has(entry) }
+  claim every entry: Entry { result.entries.has(entry) == @would_include(offered, entry) }
   claim every entry in offered { result.has_number(entry.number) }
-  claim every entry in result.entries { @entries.has(entry) or offered.has(entry) }
 
   var logbook = self
   for entry in offered { logbook.add(entry) }
   logbook
+}
+
+// Of two entries with one number, the one that came first stands.
+pub spec fn Logbook.would_include(self, offered: [Entry], entry: Entry) -> Bool {
+  @entries.has(entry)
+    or (not @has_number(entry.number)
+      and offered.first_where(other => other.number == entry.number) == entry)
 }
 
 pub spec fn Logbook.has_number(self, number: Int) -> Bool {

@@ -63,3 +63,28 @@ spec fn earns(logbook: Logbook, reach: Reach, run: SignOff) -> Bool {
       }
     }
 }
+
+// Nobody is signed off for going over one river, or with a try that went badly or was abandoned.
+pub proof fn it_takes_three_good_rivers(logbook: Logbook, reach: Reach) {
+  claim if sign_off(logbook, reach) returns some(earned) {
+    earned.first.river_number != earned.second.river_number
+      and earned.first.river_number != earned.third.river_number
+      and earned.second.river_number != earned.third.river_number
+      and every entry in [earned.first, earned.second, earned.third] {
+        entry.reach == reach and entry.outcome is some(outcome) and outcome.stars >= 2
+      }
+  }
+}
+
+// No later entry takes a sign-off away, changes who earned it, or makes a blind entry a repeat.
+pub proof fn what_is_earned_stays(before: Logbook, after: Logbook, made: Entry, reach: Reach) {
+  require every entry: Entry {
+    after.entries.has(entry) == (entry == made or before.entries.has(entry))
+  }
+
+  require every entry in before.entries { entry.number < made.number }
+  claim every entry in before.entries { after.is_blind(entry) == before.is_blind(entry) }
+  claim if sign_off(before, reach) returns some(earned) and sign_off(after, reach) returns now {
+    now == earned
+  }
+}

@@ -33,6 +33,13 @@ pub fn Visit.is_finished_in(self, entry: Entry) -> Bool {
 }
 
 pub fn Visit.finish(edit self, filed: Logbook, today: Date) {
+  claim @reach == old @reach and @number == old @number
+  claim if old @gauging().phase == :wading {
+    @moves == old @moves + [Move.finish] and @is_entered_once(old @latest, @latest, filed, today)
+  } else {
+    self == old self
+  }
+
   if @gauging().phase != :wading { return }
   @moves.push(:finish)
   @enter(filed, today)
@@ -40,12 +47,22 @@ pub fn Visit.finish(edit self, filed: Logbook, today: Date) {
 
 // A release from before the logbook may have saved a finished gauging, which has no entry.
 pub fn Visit.enter_if_missing(edit self, filed: Logbook, today: Date) {
+  claim @reach == old @reach and @number == old @number and @moves == old @moves
+  claim if old @lacks_entry(filed) {
+    @is_entered_once(old @latest, @latest, filed, today)
+  } else {
+    @latest == old @latest
+  }
+
   if @gauging().phase != :finished { return }
   if filed.including(@latest).entries.any(entry => @is_finished_in(entry)) { return }
   @enter(filed, today)
 }
 
 pub fn Visit.leave_for(edit self, reach: Reach, number: RiverNumber, filed: Logbook, today: Date) {
+  claim @reach == reach and @number == number and @moves.is_empty()
+  claim (old self).is_left_properly(@latest, filed, today)
+
   if @gauging().is_under_way() { @enter(filed, today) } else { @enter_if_missing(filed, today) }
   self = Visit { reach, number, latest: @latest }
 }
@@ -58,17 +75,71 @@ pub fn Visit.leave_for_any(
   filed: Logbook,
   today: Date,
 ) {
+  claim @reach == reach and @moves.is_empty()
+  claim (old self).is_left_properly(@latest, filed, today)
+  claim if filed.including(@latest) returns logbook {
+    every other: RiverNumber {
+      if logbook.would_be_blind(reach, other) { logbook.would_be_blind(reach, @number) }
+    }
+  }
+
   left = @number
   @leave_for(reach, start, filed, today)
   @number = filed.including(@latest).blind_river(reach, start, left)
 }
 
 fn Visit.enter(edit self, filed: Logbook, today: Date) {
+  claim @reach == old @reach and @number == old @number and @moves == old @moves
+  claim @is_entered_once(old @latest, @latest, filed, today)
+
   next = filed.including(@latest).last_number() + 1
   @latest.push(Entry(next, today, @reach, @number, @moves))
 }
 
 pub fn Visit.forget_filed(edit self, filed: Logbook) {
+  claim @reach == old @reach and @number == old @number and @moves == old @moves
+  claim every entry: Entry {
+    filed.would_include(@latest, entry) == filed.would_include(old @latest, entry)
+  }
+
   newest = @latest.last()?.number
   @latest.retain(entry => entry.number == newest or not filed.entries.has(entry))
+}
+
+// The logbook gains this gauging under the next number, and nothing else in it changes.
+spec fn Visit.is_entered_once(
+  self,
+  before: [Entry],
+  after: [Entry],
+  filed: Logbook,
+  today: Date,
+) -> Bool {
+  made = after.last() else return false
+  (made.reach, made.river_number, made.date) == (@reach, @number, today)
+    and made.moves == @moves
+    and made.has_true_figures()
+    and (every entry: Entry {
+      filed.would_include(after, entry) == (entry == made or filed.would_include(before, entry))
+    })
+    and (every entry: Entry {
+      if filed.would_include(before, entry) { entry.number < made.number }
+    })
+    and (made.number == 1 or any entry: Entry {
+      filed.would_include(before, entry) and entry.number == made.number - 1
+    })
+}
+
+spec fn Visit.lacks_entry(self, filed: Logbook) -> Bool {
+  @gauging().phase == :finished and every entry: Entry {
+    not (filed.would_include(@latest, entry) and @is_finished_in(entry))
+  }
+}
+
+spec fn Visit.is_left_properly(self, after: [Entry], filed: Logbook, today: Date) -> Bool {
+  is_abandoned = @gauging().phase == :wading and @gauging().notebook.stations.size > 0
+  if is_abandoned or @lacks_entry(filed) {
+    @is_entered_once(@latest, after, filed, today)
+  } else {
+    after == @latest
+  }
 }
