@@ -176,3 +176,20 @@ test "a gauging that was begun before the logbook makes no entry until it ends" 
   follow(tab, [:finish])
   expect rivers(tab) == ["Alder Run No. 5"]
 }
+
+test "with 500 entries, none is dropped, and a count saves no more than the newest of them" {
+  set_time_limit(5m)
+  sample = Entry(1, fixtures.today, :run, 5, plan_b() + [Move.finish])
+  tab = driving.with_entries(List.filled_by(500, i => Entry { ..sample, number: i + 1 }))
+  driving.visit(tab, "Heron Bend")
+  follow(tab, fixtures.crossing([500], [:middle], 40))
+  saved = tab.stored(:unsent, visit_key) else panic("nothing was saved")
+  expect saved.size < 2 * json.encode(sample).size
+
+  follow(tab, [:finish])
+  tab.reload()
+  tab.click("Logbook")
+  tab.click("Download the logbook")
+  numbers = tab.downloads()[0].text().lines()[1..].map(line => line.cut(',').0.to_int() else 0)
+  expect numbers == List.filled_by(501, i => i + 1)
+}
