@@ -12,9 +12,9 @@ pub view Briefing() {
     <p class="aside"><b>"{outing.reach.title}. "</b>{briefing(outing.reach)}</p>
     <p id="try-note" class="muted">
       if outing.is_blind {
-        "This is a blind try, so it counts toward being signed off."
+        "This is a blind try, toward a sign-off."
       } else {
-        "This is a repeat, so it doesn't count toward being signed off."
+        "This is a repeat, so it can't sign you off."
       }
     </p>
     <dl class="limits">

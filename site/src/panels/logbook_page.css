@@ -1,4 +1,8 @@
 .logbook { grid-column: 1 / -1; grid-template-columns: minmax(0, 1fr); border-top: 6px solid var(--tape); outline: none; --row-background: var(--paper) }
+
+/* Taking the focus mustn't scroll the masthead away. */
+.logbook { scroll-margin-top: 10rem }
+
 header { display: flex; flex-wrap: wrap; align-items: center; gap: .5rem }
 h2 { margin-inline-end: auto }
 .logbook :global(tr > *) { padding-inline: .5rem }

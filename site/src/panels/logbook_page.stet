@@ -130,5 +130,5 @@ view Entries(logbook: Logbook, from_entry: Int?) {
       }
     }
   </data_table.Table>
-  if @table.page_count > 1 { <data_table.Footer table={@table}/> }
+  if logbook.entries.size > entries_per_page { <data_table.Footer table={@table}/> }
 }

@@ -89,4 +89,8 @@ test "a long logbook comes in pages, and she comes back from an entry to where s
   tab.click("Back to the logbook")
   expect tab.is_focused("Entry 35")
   expect tab.texts(css("tbody button")) == List.filled_by(25, i => "Entry {35 - i}")
+
+  // The choice stays, even once all of the entries fit on one page.
+  tab.type("Rows per page", "100")
+  expect tab.count(css("tbody button")) == 60 and tab.is_visible("Rows per page")
 }

@@ -4,7 +4,7 @@ import ../outing
 import ../rules/entry { Entry }
 
 pub view TryBadge(is_blind: Bool) {
-  <span id="try" class="badge" class.primary={is_blind}>
+  <span id="try" class="badge" class.primary={is_blind} class.warning={not is_blind}>
     if is_blind { "Blind" } else { "Repeat" }
   </span>
 }
