@@ -22,6 +22,12 @@ pub view RiverChooser(on.close) {
   <dialog.Dialog class="chooser" aria-label="Choose a river" on.close={on.close()}>
     <form on.submit={go()}>
       <h2>"Choose a river"</h2>
+      if outing.has_unfinished_work {
+        <p class="alert warning">
+          <Icon name={icons.triangle_alert}/>
+          "Going there abandons this gauging. It goes in your logbook as abandoned, with no stars."
+        </p>
+      }
       <div class="reaches" role="radiogroup" aria-label="Kind of river">
         for reach in Reach.all {
           <label class="reach">
@@ -51,12 +57,6 @@ pub view RiverChooser(on.close) {
           "Leave it blank for a river that's new to you. A friend who picks the same kind and number gets the same river."
         </small>
       </label>
-      if outing.has_unfinished_work {
-        <p class="alert warning">
-          <Icon name={icons.triangle_alert}/>
-          "Going there abandons this gauging. It goes in your logbook as abandoned, with no stars."
-        </p>
-      }
       <footer>
         <button type="button" on.click={on.close()}>"Stay here"</button>
         <button class="primary">"Go there"</button>

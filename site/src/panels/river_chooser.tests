@@ -52,3 +52,12 @@ test "each exercise is briefed with its own counts, minutes and share" {
     expect text_of(tab, ".limits dd") == limits
   }
 }
+
+test "the warning is in sight as the chooser opens on a phone, since Enter goes at once" {
+  set_time_limit(120s)
+  tab = three_stations()
+  tab.resize(320, 568)
+  tab.click("Choose a river")
+  warning = tab.bounding_box(css("dialog .alert"))
+  expect 0.0 < warning.y and warning.y + warning.height < 568.0
+}
