@@ -56,6 +56,19 @@ These are proved for every gauging, of any calculation that returns an answer.
 - **The stars follow the rule below,** from your notebook's total, flags and gaps, and the debrief's
   errors. No gauging earns three with a scatter over its limit.
 
+And these are proved for every logbook.
+
+- **Ending a gauging adds one entry, and changes no other.** That goes for finishing, for leaving
+  after a sounding, and for finding a finished gauging that has no entry. The entry has the next
+  number. Leaving before a sounding, or finishing again, adds none.
+- **An entry's figures are those of its own notebook and debrief,** when it's made.
+- **Only a river's first entry is blind,** and no later entry changes that. "Any" picks a river that
+  would be blind, if there is one, counting the gauging that she has just abandoned.
+- **A repeat is compared with her latest earlier finished try there,** just when there is one.
+- **She's signed off just when three blind entries of that kind in a row have eight stars or more,**
+  and by the earliest such three. They're always three different rivers, each finished with at least
+  two stars. No later entry takes it away.
+
 The proofs stop at these, which are only tested:
 
 - **The river:** how it's generated, how it rises, its true flow, and what the rod and the meter read
@@ -71,9 +84,17 @@ The proofs stop at these, which are only tested:
   a closed tab or a second tab can't give it back. Saves go to the area that Stet restores after a
   crash. If the browser's storage is full, the page says so and carries on, and a reload then undoes
   the unsaved work and its cost.
+- **Keeping the logbook:** that the page calls those rules at the right times, knows a finished
+  gauging's entry when it sees it again, and gets each entry onto the disk. An entry is made in the same
+  save that ends its gauging, so full storage or a crash keeps both or neither. It's then filed in
+  IndexedDB, where counting doesn't touch it. If some entries can't be read, the logbook says how many,
+  and blind tries and sign-offs are judged without them.
 - **What the page prints and draws,** with its reasons for refusing a move and its choice of advice.
+  That includes logbook.csv, her last two blind tries, and that looking back does no fieldwork.
 
 No test listens to the meter's clicks, sees the picture's animations run, or kills a real browser.
+Nor does any time the page. By hand in Chromium, a logbook of 500 entries opened in 0.13 s and one of
+5,000 in 0.5 s, and a count took no longer with either than with one entry.
 
 ## Where the brief was silent
 
@@ -129,7 +150,9 @@ it, or trying a river in another browser first.
 - An old entry opens on its debrief, or on just its notebook if it was abandoned. Looking costs
   nothing, and no key or link does fieldwork meanwhile.
 - logbook.csv has every entry, oldest first. Only the entry that earned a sign-off says "signed off".
-- No entry is dropped to make room.
+- No entry is dropped to make room. The logbook shows 25 to a page, and the download has them all.
+- An entry keeps its figures, and its debrief is drawn again from its moves. So a release that changes
+  how a gauging is judged has to go on judging old entries as they were.
 - **Tries from before there was a logbook are unknown.** A finished gauging that an earlier release
   saved becomes entry 1, dated the day that it's found. It counts as blind, as does her next try at
   any other river that she had already seen.
@@ -137,10 +160,11 @@ it, or trying a river in another browser first.
 ## The code
 
 In site/src, rules/ has the rules and their claims, with no vars or views. outing.stet has the
-state, picture/ has the drawings, and panels/ has the controls, the notebook and the debrief.
+state, archive.stet files the logbook's entries, and screen.stet says what a tab is showing. picture/
+has the drawings, and panels/ has the controls, the notebook, the debrief and the logbook.
 package.stet lets only rules/ and the debrief's picture call the functions that look under the water.
 
 The page uses Stet's look, icons, dialog, tabs, shortcuts and data table. It leaves out zoomable,
 since a drag in the picture moves the reel or the trainee, and the chart has to stay lined up under
 it. It leaves out toasts and tooltips too, since its advice should stay in view, and on a touch
-screen.
+screen. The logbook's table has cards of its own, since the data table's are only for a phone's width.
