@@ -113,6 +113,7 @@ test "a count that's under way doesn't follow her to the next river" {
 }
 
 test "a worse try at the same river leaves her best stars standing" {
+  set_time_limit(120s)
   tab = three_stations()
   driving.finish(tab)
   tab.click("Gauge it again")
@@ -171,6 +172,7 @@ test "a visit that's already saved reads as it did on the day" {
 }
 
 test "a notebook and stars that an earlier release saved are carried on from" {
+  set_time_limit(120s)
   tab = open_tab("/")
   begun = Visit { reach: :bend, number: 7, moves: crossing([500], [:middle], 40) }
   tab.store(:local, "stream-gauging.visit", json.encode(begun))

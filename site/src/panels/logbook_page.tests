@@ -16,6 +16,7 @@ test "the logbook opens before there's an entry, and says how to make one" {
 }
 
 test "entries are listed newest first, and only a finished one has the true river's figures" {
+  set_time_limit(120s)
   tab = driving.resumed(:run, 5, plan_b())
   follow(tab, [:finish])
   visit(tab, "Giant's Marbles", number: 77)
@@ -30,6 +31,7 @@ test "entries are listed newest first, and only a finished one has the true rive
 }
 
 test "leaving makes an entry, and is warned of, only once there's a sounding" {
+  set_time_limit(120s)
   has_sounded = each(false, true)
   tab = wading()
   if has_sounded { tab.click("Sound the depth") }

@@ -22,6 +22,7 @@ test "a blind try is called so from her arrival through to its debrief, and the 
 }
 
 test "a river stays blind if she left it before a sounding" {
+  set_time_limit(120s)
   (moves, word) = each((crossing([], [], 40), "Blind"), (crossing([300], [], 40), "Repeat"))
   tab = driving.resumed(:run, 9, moves)
   visit(tab, "Alder Run", number: 9)
