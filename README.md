@@ -9,7 +9,7 @@ only so many counts of the meter, and the water is too cloudy to see the bed.
    it's faster, and tell no more than it does.
 3. Hold the meter at 0.2, 0.6 or 0.8 of the depth, and count its turns for 10 to 60 seconds. The
    notebook makes each station a strip, flags those that carry too much of the river, and lists
-   the wide gaps between your counts.
+   the wide gaps between your counts. You can delete a station that went wrong.
 4. Finish. The debrief uncovers the true bed and currents, and splits your error, strip by strip,
    among wide spacing, eddies, short counts, meter height and the rising river.
 
@@ -105,7 +105,8 @@ Nor does any time the page. By hand in Chromium, a logbook of 500 entries opened
 - Real gaugings aim for 5% in a strip. These permit 10 to 15%, to keep an exercise short.
 - The meter's vane gives the direction, so an eddy can be missed but can't be booked backward.
 - The tape goes up first. A station is on one of its 10 cm marks, in the water, and is sounded once,
-  before any count. The meter needs at least 12 cm of water at 0.6, and 25 cm at 0.2 or 0.8.
+  before any count, unless it's deleted. The meter needs at least 12 cm of water at 0.6, and 25 cm
+  at 0.2 or 0.8.
 - Pointing at a place is free, and shows nothing of its depth. The rod goes down when she sounds it.
   Until then she stands at the same depth everywhere, with her legs lost in the water.
 - A sounding with no count makes no strip. A second count at one height replaces the first. Counts
@@ -113,6 +114,18 @@ Nor does any time the page. By hand in Chromium, a logbook of 500 entries opened
 - The clock runs only for work: 15 s to sound, 15 s to set the meter, the count itself, and 5 s for
   each meter waded. Once the river starts to rise, it comes up 12 cm in eight minutes, and work stops.
 - The true flow is the one on arrival. You may finish with flags showing, and try a river again.
+
+## Deleting a station
+
+- While she's wading, she may delete the station at any mark that's sounded, even with no counts or
+  time left. If it has a count, even one that she's still watching, the page asks first.
+- Its sounding and all of its counts go. The notebook, the picture, the advice and the debrief are
+  those of the stations that remain. She may sound and count there afresh, at the usual cost.
+- Deleting takes no time, and her next wade starts from where she last worked. What she spent stays
+  spent, and is in her entry's counts and time worked.
+- **Deleting every station doesn't make a river unseen.** Leaving still abandons the gauging, and her
+  next try there is a repeat. Finishing with every count deleted asks first, if she could take another.
+- If another tab has meanwhile changed that station, or ended the gauging, nothing is deleted.
 
 ## Gaps and stars
 
@@ -138,8 +151,9 @@ Nor does any time the page. By hand in Chromium, a logbook of 500 entries opened
 **It lives in one browser, and is kept on her honor.** Nothing stops her from clearing it, editing
 it, or trying a river in another browser first.
 
-- Finishing makes an entry, even with an empty notebook. Leaving an unfinished gauging that has a
-  sounding, for any river, makes an abandoned one. Reloading or closing a tab abandons nothing.
+- Finishing makes an entry, even with an empty notebook. Leaving an unfinished gauging after a
+  sounding, even a deleted one, for any river, makes an abandoned one. The chooser keeps its warning
+  of that in sight, with its buttons. Reloading or closing a tab abandons nothing.
 - Entries are numbered from 1, and never change. Each has the local date on which it was made.
 - A gauging is blind if no earlier entry has its kind and number, and is otherwise a repeat. "Any"
   and "On to…" pick a river that would be blind, if there is one. A repeat's debrief also gives her
