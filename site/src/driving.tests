@@ -84,6 +84,7 @@ pub fn follow(tab: BrowserTab, plan: [Move]) {
 
         tab.press("c")
       }
+      :delete(_) => panic("the page can't delete yet")
       :finish => {
         tab.click("Finish, and see the river")
         if tab.is_visible("Finish anyway") { tab.click("Finish anyway") }

@@ -9,7 +9,7 @@ import ./reach { Reach }
 import ./river { River, nearest }
 
 // Generated moves would nearly all be refused, so this always names a mark in the water.
-data Stop { mark: u8, heights: List<Height>, seconds: CountSeconds }
+data Stop { mark: u8, heights: List<Height>, seconds: CountSeconds, luck: u8 }
 
 fn visit(reach: Reach, river: River, stops: [Stop]) -> Gauging {
   marks = (river.far_edge - river.near_edge) / 10 - 1
@@ -18,6 +18,9 @@ fn visit(reach: Reach, river: River, stops: [Stop]) -> Gauging {
     at = river.near_edge + 10 * (1 + Int(stop.mark) % marks)
     gauging.play(:sound(at))
     for height in stop.heights { gauging.play(:count(at, height, stop.seconds)) }
+
+    // Most stations stay, so that the notebooks are still full ones.
+    if stop.luck % 5 == 4 { gauging.play(:delete(at)) }
   }
 
   gauging

@@ -19,20 +19,22 @@ pub type Move =
   | stretch_tape
   | sound(at: Int)
   | count(at: Int, height: Height, seconds: CountSeconds)
+  | delete(at: Int)
   | finish
 
 spec fn Move.counts_at(self, at: Int, height: Height) -> Bool {
   self is :count(mark, held_at, _) and mark == at and held_at == height
 }
 
-pub table Refusal | message: Str {
-  wrong_phase     | "That can't be done now."
-  not_a_station   | "A station has to be on one of the tape's marks, between the water's edges."
-  already_sounded | "This station has been sounded."
-  not_sounded     | "Sound the depth first, so that the meter can be set."
-  too_shallow     | "It's too shallow here for the cups to turn at that height."
-  no_counts_left  | "You've used all of your counts. Finish, and see how you did."
-  too_late        | "The river would be too high to wade before that was done. Try something quicker, or finish."
+pub table Refusal   | message: Str {
+  wrong_phase       | "That can't be done now."
+  not_a_station     | "A station has to be on one of the tape's marks, between the water's edges."
+  already_sounded   | "This station has been sounded."
+  not_sounded       | "Sound the depth first, so that the meter can be set."
+  nothing_to_delete | "There's no station here to delete."
+  too_shallow       | "It's too shallow here for the cups to turn at that height."
+  no_counts_left    | "You've used all of your counts. Finish, and see how you did."
+  too_late          | "The river would be too high to wade before that was done. Try something quicker, or finish."
 }
 
 pub type Gauging {
@@ -76,10 +78,9 @@ pub fn Gauging.tally(self) -> Tally {
 
 pub fn Gauging.rise(self) -> F64 { @reach.rise(@clock) }
 
-// Whether leaving now would abandon it.
-pub fn Gauging.is_under_way(self) -> Bool {
-  @phase == :wading and not @notebook.stations.is_empty()
-}
+// Whether leaving now would abandon it. The first work is always a sounding, so the clock tells
+// that she has seen something of the river, even if she has deleted it all since.
+pub fn Gauging.is_under_way(self) -> Bool { @phase == :wading and @clock > 0 }
 
 // Whether she could still take even the shortest count.
 pub fn Gauging.can_go_on(self) -> Bool {
@@ -92,7 +93,7 @@ pub fn Gauging.duration(self, move: Move) -> Int {
   match move {
     :sound(at) => @wading_seconds(at) + sounding_seconds
     :count(at, _, seconds) => @wading_seconds(at) + meter_setting_seconds + seconds
-    :stretch_tape | :finish => 0
+    :stretch_tape | :delete(_) | :finish => 0
   }
 }
 
@@ -107,6 +108,7 @@ spec fn Gauging.allows(self, move: Move) -> Bool {
   match move {
     :stretch_tape => @phase == :arriving
     :finish => @phase == :wading
+    :delete(at) => @phase == :wading and @notebook.depth(at) is not none
     :sound(at) => {
       is_mark = @river.near_edge < at < @river.far_edge and at % 10 == 0
       @phase == :wading and has_time and is_mark and @notebook.depth(at) is none
@@ -153,6 +155,8 @@ pub fn Gauging.refusal(self, move: Move) -> Refusal? {
     if station.depth < height.least_depth { return :too_shallow }
   }
 
+  if move is :delete(at) and @notebook.station(at) is none { return :nothing_to_delete }
+
   if @clock + @duration(move) > @reach.closing_seconds() { :too_late } else { none }
 }
 
@@ -195,14 +199,20 @@ pub fn Gauging.play(edit self, move: Move) {
     @notebook.reading(at, height) == old @next_count(at, height, seconds)
   }
 
+  // A deleted station leaves no trace.
+  claim if is_allowed and move is :delete(at) {
+    @notebook.stations == (old @notebook.stations).filter(station => station.at != at)
+  }
+
   // No other reading is lost, changed or made up.
   claim every at: Int {
-    move == :sound(at) or @notebook.depth(at) == old @notebook.depth(at)
+    move == :sound(at) or move == :delete(at) or @notebook.depth(at) == old @notebook.depth(at)
   }
 
   claim every at: Int {
     every height: Height {
       move.counts_at(at, height)
+        or move == :delete(at)
         or @notebook.reading(at, height) == old @notebook.reading(at, height)
     }
   }
@@ -225,6 +235,7 @@ pub fn Gauging.play(edit self, move: Move) {
       @counts_left -= 1
       @standing_at = at
     }
+    :delete(at) => @notebook.delete(at)
   }
 
   @clock = ends

@@ -113,3 +113,33 @@ test "in deep water, a count is offered just when trying it would give a reading
     expect is_offered == (tried.counts_left < gauging.counts_left)
   }
 }
+
+test "deleting takes a station's counts at every height, and gives nothing back" {
+  before = replay(:run, canal, crossing([300, 500, 700], Height.all, 40))
+  var after = copy before
+  after.play(:delete(500))
+  expect after.notebook.stations == [before.notebook.stations[0], before.notebook.stations[2]]
+  expect (after.clock, after.counts_left, after.standing_at) == (before.clock, 5, 700)
+}
+
+test "a deleted station is sounded afresh, after a wade from where she last worked" {
+  var gauging = replay(:run, canal, crossing([500, 700], [:middle], 40) + [Move.delete(500)])
+  expect gauging.refusal(:count(500, :middle, 40)) == :not_sounded
+  gauging.play(:sound(500))
+  expect gauging.notebook.station(500) == Station { at: 500, depth: 60, sounded: 170 + 10 + 15 }
+}
+
+test "only a sounded station can be deleted, and only while she's wading" {
+  moves = crossing([500], [:middle], 40)
+  expect replay(:run, canal, moves).refusal(:delete(each(100, 510, 900))) == :nothing_to_delete
+  expect replay(:run, canal, moves + [Move.delete(500)]).refusal(:delete(500)) == :nothing_to_delete
+  expect replay(:run, canal, moves + [Move.finish]).refusal(:delete(500)) == :wrong_phase
+}
+
+test "she can delete with no count left, or in the last second" {
+  spent = replay(:run, canal, crossing(List.filled(14, 500), [:middle], 10))
+  moves = crossing(List.filled(19, 500), [:middle], 60) + [Move.count(500, :middle, 25)]
+  late = replay(:storm, canal, moves)
+  expect spent.counts_left == 0 and spent.refusal(:delete(500)) is none
+  expect late.clock == 1500 and late.refusal(:delete(500)) is none
+}

@@ -60,6 +60,16 @@ pub fn Notebook.record(edit self, at: Int, height: Height, count: Count) {
   @stations[place] = @stations[place].with_count(height, count)
 }
 
+pub fn Notebook.delete(edit self, at: Int) {
+  claim @station(at) is none
+  claim every mark: Int {
+    if mark != at { @station(mark) == old @station(mark) }
+  }
+
+  place = @stations.find_where(other => other.at == at) else panic("there's no such station")
+  _ = @stations.remove(place)
+}
+
 // A sounding with no count has no speed, so it gets no strip, and its neighbors cover its water.
 spec fn metered(stations: [Station]) -> [Vertical] {
   stations.filter(station => station.is_metered()).map(station => station.vertical())

@@ -136,7 +136,7 @@ spec fn Visit.lacks_entry(self, filed: Logbook) -> Bool {
 }
 
 spec fn Visit.is_left_properly(self, after: [Entry], filed: Logbook, today: Date) -> Bool {
-  is_abandoned = @gauging().phase == :wading and @gauging().notebook.stations.size > 0
+  is_abandoned = @gauging().phase == :wading and @gauging().clock > 0
   if is_abandoned or @lacks_entry(filed) {
     @is_entered_once(@latest, after, filed, today)
   } else {

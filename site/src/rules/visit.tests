@@ -1,7 +1,15 @@
 import ./fixtures { plan_b, today }
 
 // `file` is the archive catching up, and `forget` is a tab finding that it has.
-type Step = stretch | sound | finish | leave_for(is_second_river: Bool) | reopen | file | forget
+type Step =
+  | stretch
+  | sound
+  | delete
+  | finish
+  | leave_for(is_second_river: Bool)
+  | reopen
+  | file
+  | forget
 
 test "each gauging that ends is entered once, whenever the filing is done" (steps: List<Step>) {
   var visit = Visit {}, filed = Logbook()
@@ -20,6 +28,7 @@ test "each gauging that ends is entered once, whenever the filing is done" (step
         visit.moves.push(:sound(500))
         has_sounded = has_sounded or is_wading
       }
+      :delete => visit.moves.push(:delete(500))
       :finish => {
         visit.finish(filed, today)
         if is_wading { model.push((river, true)) }
@@ -50,6 +59,13 @@ test "a gauging that was finished before the logbook is entered once, even if sh
   visit.leave_for(:bend, 1, Logbook(), today)
   expect visit.latest.map(entry => (entry.number, entry.reported, Int(entry.stars())))
     == [(1, 2795, 3)]
+}
+
+test "deleting every station doesn't let her leave a river unseen" {
+  var visit = Visit { moves: fixtures.crossing([500], [:middle], 40) + [Move.delete(500)] }
+  visit.leave_for(:run, 1, Logbook(), today)
+  expect visit.latest.map(entry => (entry.counts, entry.seconds, entry.reported)) == [(1, 90, 0)]
+  expect not Logbook().including(visit.latest).would_be_blind(:run, 1)
 }
 
 test "only the newest of the filed entries stays, and numbers the next in a tab that's behind" {
