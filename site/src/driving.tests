@@ -45,6 +45,13 @@ pub fn count_at(tab: BrowserTab, at: Int) {
   wait(3s)
 }
 
+// Says yes, if she's asked.
+pub fn delete_at(tab: BrowserTab, at: Int) {
+  tab.type("Place on the tape", "{at}")
+  tab.click("Delete this station")
+  if tab.is_visible("Delete it") { tab.click("Delete it") }
+}
+
 pub fn three_stations() -> BrowserTab {
   tab = wading()
   for at in [300, 500, 900] { count_at(tab, at) }
@@ -84,7 +91,7 @@ pub fn follow(tab: BrowserTab, plan: [Move]) {
 
         tab.press("c")
       }
-      :delete(_) => panic("the page can't delete yet")
+      :delete(at) => delete_at(tab, at)
       :finish => {
         tab.click("Finish, and see the river")
         if tab.is_visible("Finish anyway") { tab.click("Finish anyway") }

@@ -34,6 +34,7 @@ pub var seconds: CountSeconds = 40
 pub var count_progress = 1.0
 pub live is_counting = @count_progress < 1.0
 
+pub live saved_visit = @saved.value
 pub live reach = @saved.value.reach
 pub live number = @saved.value.number
 pub live river = generate(@reach, @number)
@@ -124,6 +125,11 @@ pub fn go_to(at: F64) {
 pub fn step(marks: Int) { go_to(F64(@rod_at + marks * mark_spacing)) }
 
 pub fn sound() { play(:sound(@rod_at)) }
+
+pub fn delete_station(at: Int, seen: Visit) {
+  end_count()
+  @saved.change(it => it.delete_station(at, seen))
+}
 
 pub fn set_height(chosen: Height) {
   end_count()

@@ -75,9 +75,37 @@ view Limits() {
   </dl>
 }
 
+fn delete_station() {
+  // A count that she's still watching is already booked, and would go too.
+  outing.end_count()
+  station = outing.station else return
+  seen = outing.saved_visit
+  if station.is_metered() {
+    is_sure = await dialog.confirm(
+      "Delete the station at {meters(station.at)} m?",
+      detail: "Its sounding and its counts leave your notebook. You won't get back the counts or the time.",
+      accept: "Delete it",
+      decline: "Keep it",
+      is_destructive: true,
+    )
+
+    if not is_sure { return }
+  }
+
+  outing.delete_station(station.at, seen)
+  if outing.phase == :wading { Window.focus("place") }
+}
+
 view Place() {
   <div class="step">
-    <h3>"Station" <output id="rod-at">"{meters(outing.rod_at)} m"</output></h3>
+    <header>
+      <h3>"Station" <output id="rod-at">"{meters(outing.rod_at)} m"</output></h3>
+      if outing.station is not none {
+        <button class="ghost small" on.click={await delete_station()}>
+          <Icon name={icons.trash_2}/>"Delete this station"
+        </button>
+      }
+    </header>
     <div class="slider">
       <button class="icon small" aria-label="Back 10 cm" on.click={outing.step(-1)}>
         <Icon name={icons.chevron_left}/>

@@ -14,7 +14,9 @@ pub view FieldGuide() {
       <p>
         "Each one speaks for the water halfway to its neighbors, so crowd them where it's deep and fast. "
         "Leave no wide gap, where over a sixth of the water's width has no count. "
-        "A sounding costs a little time and no count, but doesn't end a gap."
+        "A sounding costs a little time and no count, but doesn't end a gap. "
+        "If a station went wrong, go to it and delete it. You can sound and count there afresh, "
+        "but the counts and time that you spent stay spent."
       </p>
     </div>
     <div>

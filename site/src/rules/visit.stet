@@ -32,6 +32,18 @@ pub fn Visit.is_finished_in(self, entry: Entry) -> Bool {
     and @moves[..entry.moves.size] == entry.moves
 }
 
+// She chose to delete the station as it was in `seen`. Another tab may since have worked there, or
+// moved on to another gauging, and her choice wasn't about that.
+pub fn Visit.delete_station(edit self, at: Int, seen: Visit) {
+  // Leaving a gauging that has a station makes an entry, so this tells two tries at a river apart.
+  is_same_try = @latest.last()?.number == seen.latest.last()?.number
+  if not is_same_try or @reach != seen.reach or @number != seen.number { return }
+
+  gauging = @gauging()
+  if gauging.notebook.station(at) != seen.gauging().notebook.station(at) { return }
+  if gauging.refusal(:delete(at)) is none { @moves.push(:delete(at)) }
+}
+
 pub fn Visit.finish(edit self, filed: Logbook, today: Date) {
   claim @reach == old @reach and @number == old @number
   claim if old @gauging().phase == :wading {

@@ -1,0 +1,278 @@
+// Deleting a station, done with the controls.
+import test_tabs { BrowserTab, css, open_blank_tab, open_tab, wait }
+import ./driving { count_at, delete_at, follow, text_of, three_stations, visit, wading }
+import ./rules/fixtures { crossing, even_crossing, plan_a }
+import ./rules/gauging { Move }
+
+with test_tabs
+
+const offer = "Delete this station"
+
+// The station, strip and flow on each line that isn't an edge's.
+fn lines(tab: BrowserTab) -> Text {
+  text_of(
+    tab,
+    "tbody tr:not(:first-child, :last-child) > :is(:nth-child(1), :nth-child(3), :nth-child(7))",
+  )
+}
+
+fn flagged(tab: BrowserTab) -> Text { text_of(tab, "tr:has(.note .flagged) > :first-child") }
+
+fn figures(tab: BrowserTab) -> Text { text_of(tab, "#total, #counts-left, #time-left") }
+
+test "a station with a count is deleted once she's sure, and can be counted afresh" {
+  set_time_limit(120s)
+  tab = three_stations()
+  expect figures(tab) == "2.456 m³/s | 11 | 13:50"
+  tab.type("Place on the tape", "500")
+  before = tab.screen()
+  tab.click(offer)
+  expect tab.is_visible("Delete the station at 5.00 m?")
+  tab.click("Keep it")
+  expect tab.screen() == before
+
+  tab.click(offer)
+  tab.click("Delete it")
+  second = open_tab("/")
+  for is_reloaded in [false, true] {
+    if is_reloaded { tab.reload() }
+    for either in [tab, second] {
+      expect lines(either) == "3.00 | 2.00–6.00 | 1.224 | 9.00 | 6.00–9.40 | 0.425"
+      expect flagged(either) == "3.00 | 9.00"
+      expect text_of(either, "#gaps b") == "1.00–3.00 m | 3.00–9.00 m"
+      expect figures(either) == "1.649 m³/s | 11 | 13:50"
+    }
+  }
+
+  tab.type("Place on the tape", "500")
+  expect not tab.is_visible(offer) and text_of(tab, "#count") == "Sound, then count"
+  count_at(tab, 500)
+  expect tab.is_visible("0.78 m deep") and text_of(tab, "#reading b") == "93 turns"
+  expect figures(tab) == "2.545 m³/s | 10 | 12:20"
+
+  follow(tab, [:sound(700)])
+  expect figures(tab) == "2.545 m³/s | 10 | 11:55" and tab.has_text(css("#uncounted"), "at 7.00 m")
+  tab.click(offer)
+  expect tab.count(css("dialog, #uncounted")) == 0 and figures(tab) == "2.545 m³/s | 10 | 11:55"
+}
+
+test "a count at the wrong height is gone from the debrief and the entry, but its cost isn't" {
+  set_time_limit(5m)
+  tab = open_tab("/")
+  visit(tab, "Alder Run", number: 5)
+  follow(tab, even_crossing(240, 540, 60, 40))
+  tab.click("0.2")
+  count_at(tab, 600)
+  delete_at(tab, 600)
+  tab.click("0.6")
+  follow(tab, even_crossing(600, 960, 60, 40)[1..])
+  wait(3s)
+  expect text_of(tab, "tbody tr:nth-child(8) > :nth-child(-n+2)") == "6.00 | 80 in 40 s at 0.6"
+  expect tab.is_visible(offer)
+
+  follow(tab, [:finish])
+  expect text_of(tab, "#verdict dd") == "2.782 | 2.792 | −0.4%"
+  expect text_of(tab, "#scatter b") == "Scatter 2.1%" and tab.count(css("#verdict .earned")) == 3
+  expect not tab.screen().contains("Delete")
+  seen = tab.texts(css("#verdict, [role=tab], #lesson, .notebook"))
+
+  tab.click("Logbook")
+  tab.click("Entry 1")
+  expect tab.has_text(css("#old-entry p"), "after 14 counts and 17:04 of work")
+  expect tab.texts(css("#verdict, [role=tab], #lesson, .notebook")) == seen
+  expect not tab.screen().contains("Delete")
+}
+
+test "deleting the station in an eddy takes away what it subtracted, and a neighbor's flag" {
+  set_time_limit(120s)
+  tab = open_tab("/")
+  visit(tab, "Giant's Marbles", number: 77)
+  tab.click("Stretch the tape")
+  for at in [220, 400, 520] { count_at(tab, at) }
+  expect text_of(tab, "#sum") == "2.551 downstream − 0.373 upstream = 2.178 m³/s"
+  expect flagged(tab) == "2.20 | 4.00 | 5.20"
+
+  delete_at(tab, 400)
+  expect text_of(tab, "#sum") == "3.308 downstream − 0.000 upstream = 3.308 m³/s"
+  expect text_of(tab, "tbody tr:nth-child(2) > :nth-child(8)") == "11.8%" and flagged(tab) == "5.20"
+  expect figures(tab) == "3.308 m³/s | 25 | 30:08"
+}
+
+test "with no count left she can still delete, and the gap that it leaves costs two stars" {
+  set_time_limit(120s)
+  tab = open_tab("/")
+  visit(tab, "Alder Run", number: 4)
+  follow(tab, plan_a(40))
+  wait(3s)
+  expect text_of(tab, "#total, #counts-left") == "3.232 m³/s | 0"
+  delete_at(tab, 910)
+  expect text_of(tab, "#total") == "3.208 m³/s"
+  delete_at(tab, 980)
+  expect text_of(tab, "#total, #counts-left") == "3.176 m³/s | 0"
+  expect text_of(tab, "#gaps li") == "8.40–10.50 m" and tab.count(css("#gaps button")) == 0
+
+  tab.click("Finish, and see the river")
+  expect text_of(tab, "#verdict dd").ends_with("−0.3%") and tab.count(css("#verdict .earned")) == 1
+}
+
+test "a mark that's sounded afresh reads the river as it now is" {
+  set_time_limit(120s)
+  tab = open_tab("/")
+  visit(tab, "Thunder Flats", number: 7)
+  follow(tab, crossing([300], [:middle], 60))
+  expect tab.is_visible("0.36 m deep")
+  for _ in 0..14 { count_at(tab, 700) }
+  expect text_of(tab, "#counts-left, #time-left") == "9 | 5:15" and tab.is_visible("to get out")
+
+  delete_at(tab, 300)
+  tab.click("Sound the depth")
+  expect tab.is_visible("0.41 m deep") and text_of(tab, "#counts-left, #time-left") == "9 | 4:40"
+}
+
+// What the picture, the chart and the kit show of her stations.
+fn traces(tab: BrowserTab) -> List<Text> {
+  drawn = [".sounding", ".plumb", ".counted", ".strip", ".pennant", ".bar"]
+  bed = if tab.count(css(".guessed-bed")) > 0 {
+    tab.attribute(css(".guessed-bed"), "d")
+  } else {
+    none
+  }
+
+  drawn.map(selector => "{tab.count(css(selector))}")
+    + [bed else "no bed"]
+    + tab.texts(css(".notebook, .bars, .readout, #count, #guidance"))
+}
+
+test "a deleted station leaves no trace on the page" {
+  tab = wading()
+  if each(true, false) { count_at(tab, 300) }
+  tab.type("Place on the tape", "500")
+  before = traces(tab)
+  for height in ["0.2", "0.8", "0.6"] {
+    tab.click(height)
+    count_at(tab, 500)
+  }
+
+  expect traces(tab) != before
+  delete_at(tab, 500)
+  expect traces(tab) == before and tab.is_focused("Place on the tape")
+}
+
+test "a count that she's still watching is asked about, and stays spent" {
+  tab = wading()
+  tab.type("Place on the tape", "500")
+  tab.click(css("#count"))
+  tab.click(offer)
+  tab.click("Delete it")
+  wait(3s)
+  expect figures(tab) == "0.000 m³/s | 13 | 16:30" and tab.count(css(".sounding")) == 0
+}
+
+test "the keys do no fieldwork behind the question" {
+  tab = three_stations()
+  tab.click(offer)
+  for key in ["c", "left", "s", "escape"] { tab.press(key) }
+  expect figures(tab) == "2.456 m³/s | 11 | 13:50" and text_of(tab, "#rod-at") == "9.00 m"
+}
+
+test "leaving with every station deleted still warns her, and makes the river a repeat" {
+  tab = wading()
+  follow(tab, [:sound(500), :delete(500)])
+  tab.click("Choose a river")
+  expect tab.has_text(css("dialog .alert"), "abandons this gauging")
+  tab.type("River number", "1")
+  tab.click("Go there")
+  expect text_of(tab, "#try") == "Repeat"
+}
+
+test "no control moves when the offer comes or goes, so a double click can't hit another" {
+  set_time_limit(120s)
+  tab = open_blank_tab()
+  width = each(320, 1366)
+  if width == 320 { tab.add_touch_screen() }
+  tab.resize(width, 900)
+  tab.visit("/")
+  tab.click("Stretch the tape")
+  before = tab.bounding_boxes(css("#place, #count"))
+  tab.click("Sound the depth")
+  expect tab.bounding_boxes(css("#place, #count")) == before
+  tab.double_click(offer)
+  expect tab.bounding_boxes(css("#place, #count")) == before
+  expect text_of(tab, "#time-left") == "17:42" and tab.is_visible("Sound the depth")
+}
+
+test "the field guide explains it" {
+  expect open_tab("/").has_text(css(".guide-notes"), "go to it and delete it")
+}
+
+test "a yes doesn't delete a count that another tab has taken there meanwhile" {
+  first = three_stations()
+  first.click(offer)
+  count_at(open_tab("/"), 900)
+  first.click("Delete it")
+  expect text_of(first, "#counts-left") == "10" and first.count(css(".sounding")) == 3
+}
+
+test "a yes still deletes the station that she was asked about, if another tab has worked elsewhere" {
+  first = three_stations()
+
+  // After a reload, her place follows the latest work in any tab.
+  first.reload()
+  first.click(offer)
+  second = open_tab("/")
+  count_at(second, 700)
+  first.click("Delete it")
+  for tab in [first, second] {
+    expect text_of(tab, "tbody tr > :first-child") == "1.00 | 3.00 | 5.00 | 7.00 | 9.80"
+  }
+}
+
+test "a yes deletes nothing from the next try, even if its station reads the same" {
+  set_time_limit(120s)
+  first = wading()
+  count_at(first, 500)
+  first.click(offer)
+  second = open_tab("/")
+  visit(second, "Alder Run")
+  second.click("Stretch the tape")
+  count_at(second, 500)
+  first.click("Delete it")
+  expect figures(second) == "2.420 m³/s | 13 | 16:30"
+}
+
+test "a yes changes nothing once another tab has finished" {
+  set_time_limit(120s)
+  first = three_stations()
+  first.click(offer)
+  second = open_tab("/")
+  driving.finish(second)
+  first.click("Delete it")
+  for tab in [first, second] { expect text_of(tab, "#sum b") == "2.456 m³/s" }
+}
+
+test "a tab that hasn't heard of a count doesn't delete it unasked" {
+  tab = wading()
+  follow(tab, [:sound(500)])
+  counted = driving.saved_visit(:run, 1, crossing([500], [:middle], 40))
+  tab.store(:unsent, "stream-gauging.visit", counted, is_heard: false)
+  tab.click(offer)
+  tab.reload()
+  expect figures(tab) == "2.420 m³/s | 13 | 16:30"
+}
+
+test "a deletion ends a count that another tab is watching there" {
+  first = wading()
+  first.type("Place on the tape", "500")
+  first.click(css("#count"))
+  delete_at(open_tab("/"), 500)
+  expect first.count(css("#reading, .sounding")) == 0
+    and figures(first) == "0.000 m³/s | 13 | 16:30"
+}
+
+test "a station can still be deleted when nothing can be saved" {
+  tab = three_stations()
+  tab.set_storage_full(true)
+  count_at(tab, 700)
+  for at in [700, 500] { delete_at(tab, at) }
+  expect text_of(tab, "#total, #counts-left") == "1.649 m³/s | 10"
+}
