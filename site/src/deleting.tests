@@ -276,3 +276,21 @@ test "a station can still be deleted when nothing can be saved" {
   for at in [700, 500] { delete_at(tab, at) }
   expect text_of(tab, "#total, #counts-left") == "1.649 m³/s | 10"
 }
+
+test "finishing with every count deleted asks first" {
+  tab = wading()
+  follow(tab, crossing([500], [:middle], 40)[1..] + [Move.sound(700), :delete(500)])
+  tab.click("Finish, and see the river")
+  expect tab.is_visible("You've deleted every count that you took.")
+}
+
+test "deleting the last station that she had time to count at tells her to get out" {
+  // This leaves her 31 s, which is too little to sound as well.
+  moves =
+    crossing(List.filled(18, 500), [:middle], 60) + List.filled(2, Move.count(500, :middle, 27))
+  tab = driving.resumed(:storm, 7, moves)
+  expect tab.has_text(css("#guidance"), "something quicker")
+  delete_at(tab, 500)
+  expect tab.has_text(css("#guidance"), "too high to wade. Finish")
+  expect tab.count(css(".finish.primary")) == 1
+}

@@ -42,6 +42,11 @@ fn loose_end() -> Text? {
     return "You haven't taken any counts yet."
   }
 
+  // With no counts, there are no flags or gaps to warn her.
+  if not outing.gauging.notebook.stations.any(station => station.is_metered()) {
+    return "You've deleted every count that you took."
+  }
+
   (flagged, wide) = (outing.tally.flagged(), outing.wide_gaps.size)
   var sentences = List<Text>()
   if flagged > 0 {

@@ -84,8 +84,18 @@ pub fn Gauging.is_under_way(self) -> Bool { @phase == :wading and @clock > 0 }
 
 // Whether she could still take even the shortest count.
 pub fn Gauging.can_go_on(self) -> Bool {
+  // If she has deleted the station where she last worked, she has to sound it again or wade to
+  // another.
+  if @is_under_way() and @notebook.station(@standing_at) is none {
+    return @can_count_at(@standing_at) or @notebook.stations.any(other => @can_count_at(other.at))
+  }
+
   quickest = @duration(:count(@standing_at, :middle, shortest_count))
   @phase == :wading and @counts_left > 0 and @clock + quickest <= @reach.closing_seconds()
+}
+
+fn Gauging.can_count_at(self, at: Int) -> Bool {
+  @count_refusal(at, :middle, shortest_count) is none
 }
 
 // How many seconds a move takes, including the wade from the last place that she worked.

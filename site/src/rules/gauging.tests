@@ -143,3 +143,15 @@ test "she can delete with no count left, or in the last second" {
   expect spent.counts_left == 0 and spent.refusal(:delete(500)) is none
   expect late.clock == 1500 and late.refusal(:delete(500)) is none
 }
+
+test "with her last station deleted, going on takes time to sound it again or to wade to another" {
+  // She's out at 1,500 s. A sounding and the shortest count take 40 s, and this leaves her that.
+  moves = crossing(List.filled(18, 500), [:middle], 60)
+  expect replay(:storm, canal, moves + [Move.count(500, :middle, 60), :delete(500)]).can_go_on()
+
+  // These leave her 35 s, of which she can spend 10 s wading 2 m to the other station.
+  (other, seconds, can_go_on) = each((700, 30, true), (710, 28, false))
+  late =
+    replay(:storm, canal, moves + [Move.sound(other), :count(500, :middle, seconds), :delete(500)])
+  expect late.clock == 1465 and late.can_go_on() == can_go_on
+}
