@@ -1,5 +1,18 @@
 .chooser { width: min(40rem, 100vw - 1rem); max-width: none }
-form { max-width: none }
+
+/* Only the choices scroll, so the warning and the buttons stay in sight. */
+.chooser[open], form { display: flex; flex-direction: column }
+form { max-width: none; min-height: 0; gap: .75rem }
+.choices {
+  display: grid;
+  gap: 1rem;
+  min-height: 4rem;
+  overflow-y: auto;
+  margin-inline: -.5rem;
+  padding: .5rem;
+  border-block: 1px solid var(--rule);
+}
+footer { padding-top: 0; border-top: none }
 .reaches { display: grid; gap: .4rem }
 
 .reach {

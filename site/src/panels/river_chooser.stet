@@ -28,35 +28,37 @@ pub view RiverChooser(on.close) {
           "Going there abandons this gauging. It goes in your logbook as abandoned, with no stars."
         </p>
       }
-      <div class="reaches" role="radiogroup" aria-label="Kind of river">
-        for reach in Reach.all {
-          <label class="reach">
-            <input
-              type="radio"
-              name="reach"
-              aria-label={reach.title}
-              checked={reach == @chosen}
-              on.change={@chosen = reach}
-            />
-            <b>{reach.title}</b>
-            <Stars count={records.best_stars(reach)}/>
-            <small>{briefing(reach)}</small>
-            <Standing reach={reach}/>
-          </label>
-        }
+      <div class="choices">
+        <div class="reaches" role="radiogroup" aria-label="Kind of river">
+          for reach in Reach.all {
+            <label class="reach">
+              <input
+                type="radio"
+                name="reach"
+                aria-label={reach.title}
+                checked={reach == @chosen}
+                on.change={@chosen = reach}
+              />
+              <b>{reach.title}</b>
+              <Stars count={records.best_stars(reach)}/>
+              <small>{briefing(reach)}</small>
+              <Standing reach={reach}/>
+            </label>
+          }
+        </div>
+        <label>
+          "River number"
+          <input
+            aria-label="River number"
+            inputmode="numeric"
+            placeholder="Any"
+            value={edit @number}
+          />
+          <small>
+            "Leave it blank for a river that's new to you. A friend who picks the same kind and number gets the same river."
+          </small>
+        </label>
       </div>
-      <label>
-        "River number"
-        <input
-          aria-label="River number"
-          inputmode="numeric"
-          placeholder="Any"
-          value={edit @number}
-        />
-        <small>
-          "Leave it blank for a river that's new to you. A friend who picks the same kind and number gets the same river."
-        </small>
-      </label>
       <footer>
         <button type="button" on.click={on.close()}>"Stay here"</button>
         <button class="primary">"Go there"</button>

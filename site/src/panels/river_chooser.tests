@@ -1,4 +1,4 @@
-import test_tabs { css, open_tab }
+import test_tabs { BrowserTab, becomes_true, css, open_tab }
 import ../driving { text_of, three_stations, visit }
 
 with test_tabs
@@ -60,4 +60,46 @@ test "the warning is in sight as the chooser opens on a phone, since Enter goes 
   tab.click("Choose a river")
   warning = tab.bounding_box(css("dialog .alert"))
   expect 0.0 < warning.y and warning.y + warning.height < 568.0
+}
+
+fn is_inside(tab: BrowserTab, selector: Str, outer_selector: Str) -> Bool {
+  (inner, outer) = (tab.bounding_box(css(selector)), tab.bounding_box(css(outer_selector)))
+  outer.x <= inner.x
+    and inner.x + inner.width <= outer.x + outer.width
+    and outer.y <= inner.y
+    and inner.y + inner.height <= outer.y + outer.height
+}
+
+fn check_in_sight(tab: BrowserTab, width: Int, height: Int) {
+  frame = tab.bounding_box(css("dialog"))
+  expect 0.0 <= frame.x and frame.x + frame.width <= F64(width)
+  expect 0.0 <= frame.y and frame.y + frame.height <= F64(height)
+  for part in [".alert", "footer > :first-child", "footer > :last-child"] {
+    expect is_inside(tab, "dialog {part}", "dialog")
+    expect not tab.bounding_box(css("dialog {part}")).overlaps(tab.bounding_box(css(".choices")))
+  }
+}
+
+test "the warning and both buttons stay in sight, while she reaches every kind and the number" {
+  set_time_limit(5m)
+  (width, height) = each((1366, 650), (1280, 800), (390, 800), (320, 568), (800, 360))
+  tab = driving.wading()
+  driving.count_at(tab, 400)
+  tab.resize(width, height)
+  tab.click("Choose a river")
+  check_in_sight(tab, width, height)
+
+  for i, reach in Reach.all {
+    tab.click(reach.title)
+    expect tab.is_checked(reach.title)
+    expect is_inside(tab, ".reach:nth-child({i + 1}) input", ".choices")
+  }
+
+  tab.press("tab")
+  expect tab.is_focused("River number")
+  expect becomes_true(2s, () => is_inside(tab, "[inputmode=numeric]", ".choices"))
+  check_in_sight(tab, width, height)
+  tab.type("River number", "7")
+  tab.click("Go there")
+  expect text_of(tab, ".site") == "Thunder Flats · No. 7"
 }
