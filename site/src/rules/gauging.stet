@@ -52,6 +52,8 @@ pub type Gauging {
 
   // She never has a reading that she hasn't paid for.
   claim @notebook.stations.sum(station => station.readings()) <= @reach.counts - @counts_left
+  claim @notebook.stations.is_empty() or @clock > 0
+  claim if @phase == :arriving { @clock == 0 }
 
 pub fn Gauging.new(reach: Reach, river: River) -> Gauging {
   claim result.counts_left == reach.counts and result.clock == 0
@@ -208,6 +210,11 @@ pub fn Gauging.play(edit self, move: Move) {
   claim if is_allowed and move is :count(at, height, seconds) {
     @notebook.reading(at, height) == old @next_count(at, height, seconds)
   }
+
+  // Nothing gives back a count or any time, or lets her leave unnoticed after a sounding.
+  claim @counts_left <= old @counts_left and @clock >= old @clock
+  claim @is_under_way()
+    == (move != :finish and (old @is_under_way() or (is_allowed and move is :sound(_))))
 
   // A deleted station leaves no trace.
   claim if is_allowed and move is :delete(at) {

@@ -35,6 +35,18 @@ pub fn Visit.is_finished_in(self, entry: Entry) -> Bool {
 // She chose to delete the station as it was in `seen`. Another tab may since have worked there, or
 // moved on to another gauging, and her choice wasn't about that.
 pub fn Visit.delete_station(edit self, at: Int, seen: Visit) {
+  spec station = old @gauging().notebook.station(at)
+  spec is_as_seen = (old @reach, old @number) == (seen.reach, seen.number)
+    and old @latest.last()?.number == seen.latest.last()?.number
+    and station == seen.gauging().notebook.station(at)
+
+  claim @reach == old @reach and @number == old @number and @latest == old @latest
+  claim if is_as_seen and station is not none and old @gauging().phase == :wading {
+    @moves == old @moves + [Move.delete(at)]
+  } else {
+    @moves == old @moves
+  }
+
   // Leaving a gauging that has a station makes an entry, so this tells two tries at a river apart.
   is_same_try = @latest.last()?.number == seen.latest.last()?.number
   if not is_same_try or @reach != seen.reach or @number != seen.number { return }
@@ -148,6 +160,7 @@ spec fn Visit.lacks_entry(self, filed: Logbook) -> Bool {
 }
 
 spec fn Visit.is_left_properly(self, after: [Entry], filed: Logbook, today: Date) -> Bool {
+  // The clock starts with her first sounding, which may since have been deleted.
   is_abandoned = @gauging().phase == :wading and @gauging().clock > 0
   if is_abandoned or @lacks_entry(filed) {
     @is_entered_once(@latest, after, filed, today)
