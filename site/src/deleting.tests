@@ -294,3 +294,22 @@ test "deleting the last station that she had time to count at tells her to get o
   expect tab.has_text(css("#guidance"), "too high to wade. Finish")
   expect tab.count(css(".finish.primary")) == 1
 }
+
+test "the most deletions that a gauging has time for are saved, and go in its entry" {
+  set_time_limit(120s)
+
+  // The wade takes 11 s and each sounding 15 s, of the 42 minutes that she has.
+  again = List.filled(166, `,{"delete":300},{"sound":300}`).join("")
+  tab = open_tab("/")
+  text = `{"reach":"boulders","number":77,"moves":["stretch_tape",{"sound":300}` + again + "]}"
+  tab.store(:unsent, "stream-gauging.visit", text)
+  tab.reload()
+  expect tab.count(css(".sounding")) == 1 and tab.has_text(css("#guidance"), "too high to wade")
+  delete_at(tab, 300)
+  tab.click("Finish, and see the river")
+  tab.reload()
+  tab.click("Logbook")
+  tab.click("Entry 1")
+  expect tab.has_text(css("#old-entry p"), "after 0 counts and 41:56 of work")
+  expect tab.count(css("#uncounted")) == 0
+}
