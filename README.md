@@ -48,7 +48,11 @@ These are proved for every gauging, of any calculation that returns an answer.
 - **A count is offered just when it could be taken,** along with any sounding that it needs, and no
   station is suggested where it couldn't. Only water that she hasn't sounded can prove too shallow.
 - **A reading is booked at the station and height where it was taken.** No move loses or changes
-  another reading, except that a recount replaces the count at its own height.
+  another reading, except that a recount replaces the count at its own height, and a deletion takes
+  its own station's.
+- **Deleting a station takes its sounding and all of its counts, and leaves the other stations as they
+  were.** It gives back no count and no time, and doesn't move her. The rules here for strips, flags,
+  gaps and stars hold of the stations that remain.
 - **The limits hold.** You start at the near edge with all of the exercise's counts, each count uses
   up one, and the notebook never holds more than you've used. No work goes on past the time to get out.
 - **The debrief's five errors add up to the whole miss** between your total and the true flow, to
@@ -59,8 +63,8 @@ These are proved for every gauging, of any calculation that returns an answer.
 And these are proved for every logbook.
 
 - **Ending a gauging adds one entry, and changes no other.** That goes for finishing, for leaving
-  after a sounding, and for finding a finished gauging that has no entry. The entry has the next
-  number. Leaving before a sounding, or finishing again, adds none.
+  after a sounding, even a deleted one, and for finding a finished gauging that has no entry. The entry
+  has the next number. Leaving before a sounding, or finishing again, adds none.
 - **An entry's figures are those of its own notebook and debrief,** when it's made.
 - **Only a river's first entry is blind,** and no later entry changes that. "Any" picks a river that
   would be blind, if there is one, counting the gauging that she has just abandoned.
@@ -84,6 +88,9 @@ The proofs stop at these, which are only tested:
   a closed tab or a second tab can't give it back. Saves go to the area that Stet restores after a
   crash. If the browser's storage is full, the page says so and carries on, and a reload then undoes
   the unsaved work and its cost.
+- **Asking first,** before she deletes or finishes, and telling when she has no time for another count.
+  A deletion is proved to be saved just when the river, the newest entry's number and the station are
+  as she saw them, and she's still wading. That this keeps two tabs apart is only tested.
 - **Keeping the logbook:** that the page calls those rules at the right times, knows a finished
   gauging's entry when it sees it again, and gets each entry onto the disk. An entry is made in the same
   save that ends its gauging, so full storage or a crash keeps both or neither. It's then filed in
@@ -126,6 +133,8 @@ Nor does any time the page. By hand in Chromium, a logbook of 500 entries opened
 - **Deleting every station doesn't make a river unseen.** Leaving still abandons the gauging, and her
   next try there is a repeat. Finishing with every count deleted asks first, if she could take another.
 - If another tab has meanwhile changed that station, or ended the gauging, nothing is deleted.
+- A deletion is saved as one more move. So what's already saved reads as before, but an earlier release
+  can't read a gauging or an entry that has one. Reload any tab that's still running one.
 
 ## Gaps and stars
 
