@@ -201,8 +201,14 @@ test "no control moves when the offer comes or goes, so a double click can't hit
   expect text_of(tab, "#time-left") == "17:42" and tab.is_visible("Sound the depth")
 }
 
-test "the field guide explains it" {
-  expect open_tab("/").has_text(css(".guide-notes"), "go to it and delete it")
+test "the field guide explains it, where she sees it as the guide opens" {
+  set_time_limit(120s)
+  tab = wading()
+  tab.resize(1366, 650)
+  tab.click("Field guide")
+  note = css("dialog .guide-notes > :first-child")
+  expect tab.has_text(note, "go to it and delete it")
+  expect tab.bounding_box(note).y > tab.bounding_box(css("dialog")).y
 }
 
 test "a yes doesn't delete a count that another tab has taken there meanwhile" {

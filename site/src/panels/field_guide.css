@@ -9,3 +9,4 @@ h3 { display: flex; align-items: center; gap: .5rem; margin-bottom: .3rem; font-
 h3 :global(svg) { color: var(--downstream) }
 p { color: var(--muted-foreground) }
 .help { width: min(44rem, 100vw - 1rem); max-width: none }
+h2:focus { outline: none }

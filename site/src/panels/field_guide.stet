@@ -65,7 +65,8 @@ pub view FieldGuide() {
 
 pub view FieldGuideDialog(on.close) {
   <dialog.Dialog class="help" aria-label="Field guide" on.close={on.close()}>
-    <h2>"Field guide"</h2>
+    // The focus would otherwise start at the button, and scroll the first notes out of sight.
+    <h2 tabindex="-1" autofocus>"Field guide"</h2>
     <FieldGuide/>
     <shortcuts.Sheet commands={keys.commands} class="wide-only"/>
     <footer><button on.click={on.close()}>"Back to the river"</button></footer>
