@@ -28,7 +28,8 @@ rivers are made for teaching, and aren't a hydraulic model.
 
 ## The rules, and what's proved
 
-These are proved for every gauging, of any calculation that returns an answer.
+These are proved for every gauging. Here "she" is the trainee, and a move is one thing that she does:
+stretching the tape, sounding, counting, deleting a station or finishing.
 
 - **The strips cover the width.** They run from one edge of the water to the other, and each
   centimeter is in exactly one. Each station that has a count gets a strip, which reaches halfway to
@@ -41,33 +42,37 @@ These are proved for every gauging, of any calculation that returns an answer.
 - **A strip is flagged just when it carries more than its exercise's permitted share.** The share
   beside it is rounded up, so it never seems to say otherwise.
 - **A gap is listed just when it's wider than a sixth of the water,** from the first count on, and in
-  the tape's order. Its link is to the mark at its middle, just when a count could be taken there.
+  the tape's order. It has a link to the mark at its middle, just when that mark can be suggested.
 - **Leaving over a sixth of the water with no count earns one star at most,** wherever that is.
-- **A move is allowed just when the rules below allow it,** and takes the time that they give. One
-  that's refused changes nothing, and a finished gauging can't be changed.
-- **A count is offered just when it could be taken,** along with any sounding that it needs, and no
-  station is suggested where it couldn't. Only water that she hasn't sounded can prove too shallow.
+- **A move is allowed just when the rules allow it,** and takes the time that they give. They're under
+  "Where the brief was silent" and "Deleting a station". A move that's refused changes nothing, and a
+  finished gauging can't be changed.
+- **A count is offered just when she could take it,** along with any sounding that it needs. Water that
+  she hasn't sounded is taken to be deep enough, and may turn out not to be.
+- **A mark is only suggested where a 10 s count at 0.6 would be offered.** A longer count there, or one
+  at another height, may still be refused.
 - **A reading is booked at the station and height where it was taken.** No move loses or changes
   another reading, except that a recount replaces the count at its own height, and a deletion takes
   its own station's.
 - **Deleting a station takes its sounding and all of its counts, and leaves the other stations as they
   were.** It gives back no count and no time, and doesn't move her. The rules here for strips, flags,
   gaps and stars hold of the stations that remain.
-- **The limits hold.** You start at the near edge with all of the exercise's counts, each count uses
-  up one, and the notebook never holds more than you've used. No work goes on past the time to get out.
-- **The debrief's five errors add up to the whole miss** between your total and the true flow, to
-  the liter. They're printed as rounded percentages, which may not.
-- **The stars follow the rule below,** from your notebook's total, flags and gaps, and the debrief's
-  errors. No gauging earns three with a scatter over its limit.
+- **The limits hold.** She starts at the near edge with all of the exercise's counts, each count uses
+  up one, and the notebook never holds more than she has used. No work goes on past the time to get out.
+- **The debrief's five errors add up to the whole miss** between her total and the true flow, to
+  the liter. They're printed as rounded percentages, which may not add up.
+- **The stars follow the rule under "Gaps and stars",** from her notebook's total, flags and gaps, and
+  the debrief's errors. No gauging earns three with a scatter over its limit.
 
-And these are proved for every logbook.
+And these are proved for every logbook whose entries can all be read.
 
 - **Ending a gauging adds one entry, and changes no other.** That goes for finishing, for leaving
   after a sounding, even a deleted one, and for finding a finished gauging that has no entry. The entry
   has the next number. Leaving before a sounding, or finishing again, adds none.
 - **An entry's figures are those of its own notebook and debrief,** when it's made.
-- **Only a river's first entry is blind,** and no later entry changes that. "Any" picks a river that
-  would be blind, if there is one, counting the gauging that she has just abandoned.
+- **Only a river's first entry is blind,** and no later entry changes that. The rest are repeats. If she
+  leaves the river's number as "Any", she gets one with no entry, if there is one. A river that she has
+  just abandoned has an entry.
 - **A repeat is compared with her latest earlier finished try there,** just when there is one.
 - **She's signed off just when three blind entries of that kind in a row have eight stars or more,**
   and by the earliest such three. They're always three different rivers, each finished with at least
@@ -79,23 +84,26 @@ The proofs stop at these, which are only tested:
   in it. So is each exercise's choice of counts, minutes and share. A sensible plan has to earn three
   stars on most of 20 rivers of each kind, and seldom with 10 s counts. A checksum pins a sounding and
   a count in every river.
-- **Which cause gets the blame** for an error, and so the errors and the scatter that the third star
-  is judged by.
-- **That there's an answer at all.** Tests play generated visits through to the debrief. That a depth
-  isn't negative, that the true flow is positive and that no sum overflows are checked at run time.
-- **Saving:** that each control saves the right move, and that the page plays them all, in order,
-  which it does after each move as well as after a reload. A count is saved as it starts, so a reload,
-  a closed tab or a second tab can't give it back. Saves go to the area that Stet restores after a
-  crash. If the browser's storage is full, the page says so and carries on, and a reload then undoes
-  the unsaved work and its cost.
+- **Which cause gets the blame** for an error, and which is called the largest. So the errors and the
+  scatter that the third star is judged by are only tested.
+- **That there's an answer at all.** The proofs say what an answer is, if there is one. Tests play
+  generated visits through to the debrief. That a depth isn't negative, that the true flow is positive
+  and that no sum overflows are checked at run time.
+- **Playing her moves:** that each control makes the right move at the mark that she chose, and that
+  they're all played, in order. Every notebook, debrief and entry is worked out that way.
+- **Saving** her moves and her best stars. A count is saved as it starts, so a reload, a closed tab or
+  a second tab can't give it back. But if two tabs save within a few milliseconds, one move may be lost.
+  Saves go to the area that Stet restores after a crash. If the browser's storage is full, the page says
+  so and carries on, and a reload then undoes the unsaved work and its cost.
 - **Asking first,** before she deletes or finishes, and telling when she has no time for another count.
-  A deletion is proved to be saved just when the river, the newest entry's number and the station are
-  as she saw them, and she's still wading. That this keeps two tabs apart is only tested.
+- **Deleting with two tabs open.** It's proved that a deletion goes ahead just when she's still wading,
+  and the river, the station and the newest entry's number are as she saw them. It's only tested that
+  this is enough to keep her from deleting another tab's work.
 - **Keeping the logbook:** that the page calls those rules at the right times, knows a finished
   gauging's entry when it sees it again, and gets each entry onto the disk. An entry is made in the same
   save that ends its gauging, so full storage or a crash keeps both or neither. It's then filed in
   IndexedDB, where counting doesn't touch it. If some entries can't be read, the logbook says how many,
-  and blind tries and sign-offs are judged without them.
+  but logbook.csv doesn't. Blind tries and sign-offs are judged without them, so she could gain or lose one.
 - **What the page prints and draws,** with its reasons for refusing a move and its choice of advice.
   That includes logbook.csv, her last two blind tries, and that looking back does no fieldwork.
 
