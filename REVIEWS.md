@@ -49,3 +49,46 @@ README.md named the first three gaps, though not all that follows from them.
    show her which station was counted at 0.2 by mistake, which is the ticket's reason for deleting.
 5. **Of two counts started at the same instant in two tabs, one was lost,** along with its cost, and
    with no warning. It took a script to do that.
+
+## 2027-01-08, a second look, of commit a1320d6
+
+I found one small bug, in high-contrast mode, and no wrong figure or lost data. The code hasn't
+changed since the review above, so I looked at the debrief, the logbook and the browser's settings.
+
+- 110 gaugings of all five kinds in the built page, with 35 repeats, six abandoned and one sign-off.
+  Their moves were loaded as saved visits, and ended with the page's controls. The stars, largest
+  cause, blind tries, last tries, sign-off and logbook.csv matched a separate model, which took its
+  figures from the page. Each finished entry, on five pages, reopened on the debrief that it first had.
+- All 49,995 rivers, through the rules alone. Each can earn three stars. Counting at 0.2 and 0.8 just
+  where weed is drawn, as Crowfoot Ford's briefing says, earned them on 495 of 500.
+- A tab that was frozen, and one that came back by the Back button, after another had made four
+  entries. Blocked storage, site data cleared under an open tab, IndexedDB full and then freed, plain
+  HTTP, and four languages in time zones from UTC−11 to UTC+14.
+- The shortcuts inside each dialog and with Ctrl, Alt or Meta, a drag that ends outside the picture,
+  large type, and the chooser in windows down to 320 × 256 px.
+- Two things that no test watches. The foam does drift backward in eddies. The meter's clicks fall
+  behind a fast count, with 92 for 105 turns, which does no harm.
+
+### Bugs
+
+1. **In high-contrast mode, the debrief's largest cause can't be read.**
+   - Input: turn on forced colors, as Windows' contrast themes do. I used Chromium's emulation. On
+     Giant's Marbles No. 77, count for 40 s at 0.6 at 2.20, 4.00 and 5.20 m, and finish.
+   - Right: "Eddies" and "+24.7%" are as plain as the other four causes, and the legend gives the
+     current's colors. Showing those is what SPEC.md asks of the debrief.
+   - Seen: the chosen cause, which starts as the largest, is white on #f3f2ee in the light theme and
+     black on #272420 in the dark one. It can only be read by choosing another. The other causes have
+     no bars, and the legend is two empty boxes, so nothing says what speed a color is.
+
+Bug 2 of the review above also happens with other buttons. On a 390 × 800 touch screen, count at 3.00,
+5.00 and 9.00 m on Alder Run No. 1, open the logbook, and double-tap "Back to your gauging": she moves
+from 9.00 m to 2.80 m. Two taps 0.4 s apart on "Stretch the tape" leave the meter at 0.2.
+
+### For the owner to decide
+
+1. **Over weed, a third count makes her answer worse, and the page never says so.** On Crowfoot Ford
+   No. 3, count for 40 s every 0.60 m from 1.70 to 7.70. Use 0.2 and 0.8 at 4.10, 4.70, 5.30, 6.50 and
+   7.10 m, and 0.6 elsewhere. She's off by −1.4%. Count at 0.6 first at those five as well, which is
+   where the meter starts, and she's off by −5.6% and misses "Within 5%". The debrief blames meter
+   height for −5.3%, and tells her that "over weed it takes 0.2 and 0.8", which she did. The average
+   follows README.md, but nothing on the page says that the count at 0.6 stays in it, at double weight.
