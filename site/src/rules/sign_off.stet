@@ -76,6 +76,16 @@ pub proof fn it_takes_three_good_rivers(logbook: Logbook, reach: Reach) {
   }
 }
 
+// An entry that can't be read may have been a try that went badly, so nobody is signed off across
+// one.
+pub proof fn no_entry_is_passed_over(logbook: Logbook, reach: Reach, number: Int) {
+  claim if sign_off(logbook, reach) returns some(earned) {
+    if earned.first.number < number < earned.third.number {
+      any entry in logbook.entries { entry.number == number }
+    }
+  }
+}
+
 // No later entry takes a sign-off away, changes who earned it, or makes a blind entry a repeat.
 pub proof fn what_is_earned_stays(before: Logbook, after: Logbook, made: Entry, reach: Reach) {
   require every entry: Entry {
