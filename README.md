@@ -64,19 +64,19 @@ stretching the tape, sounding, counting, deleting a station or finishing.
 - **The stars follow the rule under "Gaps and stars",** from her notebook's total, flags and gaps, and
   the debrief's errors. No gauging earns three with a scatter over its limit.
 
-And these are proved for every logbook whose entries can all be read.
+And these are proved for every logbook. They go by the entries that can be read.
 
 - **Ending a gauging adds one entry, and changes no other.** That goes for finishing, for leaving
   after a sounding, even a deleted one, and for finding a finished gauging that has no entry. The entry
-  has the next number. Leaving before a sounding, or finishing again, adds none.
+  has the next number, after any that can't be read. Leaving before a sounding, or finishing again, adds none.
 - **An entry's figures are those of its own notebook and debrief,** when it's made.
 - **Only a river's first entry is blind,** and no later entry changes that. The rest are repeats. If she
   leaves the river's number as "Any", she gets one with no entry, if there is one. A river that she has
   just abandoned has an entry.
 - **A repeat is compared with her latest earlier finished try there,** just when there is one.
 - **She's signed off just when three blind entries of that kind in a row have eight stars or more,**
-  and by the earliest such three. They're always three different rivers, each finished with at least
-  two stars. No later entry takes it away.
+  with no unreadable entry between them, and by the earliest such three. They're always three
+  different rivers, each finished with at least two stars. No later entry takes it away.
 
 The proofs stop at these, which are only tested:
 
@@ -102,8 +102,8 @@ The proofs stop at these, which are only tested:
 - **Keeping the logbook:** that the page calls those rules at the right times, knows a finished
   gauging's entry when it sees it again, and gets each entry onto the disk. An entry is made in the same
   save that ends its gauging, so full storage or a crash keeps both or neither. It's then filed in
-  IndexedDB, where counting doesn't touch it. If some entries can't be read, the logbook says how many,
-  but logbook.csv doesn't. Blind tries and sign-offs are judged without them, so she could gain or lose one.
+  IndexedDB, where counting doesn't touch it. Noticing that the newest entry can't be read is only
+  tested too, and so are the warning and the lines of logbook.csv that own up to unreadable entries.
 - **What the page prints and draws,** with its reasons for refusing a move and its choice of advice.
   That includes logbook.csv, her last two blind tries, and that looking back does no fieldwork.
 
@@ -181,6 +181,11 @@ it, or trying a river in another browser first.
 - An old entry opens on its debrief, or on just its notebook if it was abandoned. Looking costs
   nothing, and no key or link does fieldwork meanwhile.
 - logbook.csv has every entry, oldest first. Only the entry that earned a sign-off says "signed off".
+- **While an entry can't be read, it breaks any run that it lies within,** on every kind of river,
+  since nobody can tell what it held. The logbook warns of that. logbook.csv gives it a line in its
+  place, with only its number and the result "unreadable". So she may lose a sign-off that she
+  earned, and a repeat of that entry's river may pass for blind.
+- The newest entry or two also have a copy in the saved gauging, from which a damaged one is filed again.
 - No entry is dropped to make room. The logbook shows 25 to a page, and the download has them all.
 - An entry keeps its figures, and its debrief is drawn again from its moves. So a release that changes
   how a gauging is judged has to go on judging old entries as they were.

@@ -14,7 +14,11 @@ pub fn logbook_csv(logbook: Logbook) -> Text {
   signing_entries = Reach.all.filter_map(reach => sign_off(logbook, reach)?.third.number)
   var out = csv.Writer.for_programs(',', line_ending: :lf)
   out.write_row(header)
+  var next = 1
   for entry in logbook.entries {
+    for number in next..entry.number { out.write_row(unreadable_row(number)) }
+    next = entry.number + 1
+
     var cells: List<Text> = [
       "{entry.number}",
       "{entry.date}",
@@ -42,7 +46,12 @@ pub fn logbook_csv(logbook: Logbook) -> Text {
     out.write_row(cells)
   }
 
+  for number in next..=logbook.last_number() { out.write_row(unreadable_row(number)) }
   out.take_text()
+}
+
+fn unreadable_row(number: Int) -> List<Text> {
+  ["{number}"] + List.filled(header.size - 2, "") + ["unreadable"]
 }
 
 // A figure as the page prints it, in the form that a spreadsheet reads as a number.

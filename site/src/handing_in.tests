@@ -20,3 +20,16 @@ test "only the entry that earned each sign-off is marked with it" {
   expect results.join(",")
     == "result,finished,finished,finished,signed off,finished,abandoned,finished,signed off"
 }
+
+test "every entry has a line in its place, whichever can't be read" (are_damaged: List<Bool>) {
+  whole = logbook_of(List.filled(are_damaged.size, (Reach.run, 1, none)))
+  numbers = whole.entries.map(entry => entry.number)
+  lines = logbook_csv(fixtures.damaged(whole, numbers.filter(number => are_damaged[number - 1])))
+    .lines()
+    .map(line => "{line}")
+  expect lines.size == 1 + numbers.size
+  for number in numbers {
+    expect lines[number].starts_with("{number},")
+    expect (lines[number] == "{number},,,,,,,,,,,,,unreadable") == are_damaged[number - 1]
+  }
+}

@@ -81,7 +81,8 @@ view Missing() {
   if @missing > 0 {
     <p class="alert warning">
       <Icon name={icons.triangle_alert}/>
-      "This browser couldn't read {@missing.with_noun("entry", "entries")}. Reloading may help."
+      "This browser couldn't read {@missing.with_noun("entry", "entries")}. Reloading may help. "
+      "While an entry can't be read, it breaks any run of blind tries that it lies within, on every kind of river."
     </p>
   }
 }

@@ -45,6 +45,12 @@ pub fn plan_c() -> List<Move> { even_crossing(150, 990, 70, 20) }
 // A try's kind of river, its river's number, and its stars, which are none if it was abandoned.
 pub type Try = (Reach, RiverNumber, StarCount?)
 
+// The logbook as it's read once the entries with these numbers are damaged.
+pub fn damaged(logbook: Logbook, numbers: [Int]) -> Logbook {
+  Logbook(last_unreadable: numbers.max() else 0)
+    .including(logbook.entries.filter(entry => not numbers.has(entry.number)))
+}
+
 // The entries' other figures are made up.
 pub fn logbook_of(tries: [Try]) -> Logbook {
   Logbook().including(List.filled_by(tries.size, i => {

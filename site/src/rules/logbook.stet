@@ -3,18 +3,20 @@ import ./channels { RiverNumber, last_river_number }
 import ./entry { Entry }
 import ./reach { Reach }
 
-// The oldest entry comes first, and no number is there twice.
-pub type Logbook { pub readonly entries: List<Entry> }
+// The oldest entry comes first, and no number is there twice. An entry that can't be read leaves a
+// gap in the numbers, unless it's the newest, so `last_unreadable` has the highest such number.
+pub type Logbook { pub readonly entries: List<Entry>, pub readonly last_unreadable: Int }
   claim every later in 0..@entries.size {
     every earlier in 0..later { @entries[earlier].number < @entries[later].number }
   }
 
-pub fn Logbook.new() -> Logbook { Logbook { entries: [] } }
+pub fn Logbook.new(last_unreadable: Int = 0) -> Logbook { Logbook { entries: [], last_unreadable } }
 
 // The same entry may be offered more than once, since it's saved in two places for a while.
 pub fn Logbook.including(self, offered: [Entry]) -> Logbook {
   claim every entry: Entry { result.entries.has(entry) == @would_include(offered, entry) }
   claim every entry in offered { result.has_number(entry.number) }
+  claim result.last_unreadable == @last_unreadable
 
   var logbook = self
   for entry in offered { logbook.add(entry) }
@@ -36,6 +38,7 @@ fn Logbook.add(edit self, entry: Entry) {
   claim if old @has_number(entry.number) { self == old self } else { @entries.has(entry) }
   claim every other in old @entries { @entries.has(other) }
   claim every other in @entries { other == entry or old @entries.has(other) }
+  claim @last_unreadable == old @last_unreadable
 
   last_place = @entries.find_last_where(other => other.number <= entry.number) else -1
   if last_place >= 0 and @entries[last_place].number == entry.number { return }
@@ -44,9 +47,20 @@ fn Logbook.add(edit self, entry: Entry) {
 
 pub fn Logbook.last_number(self) -> Int {
   claim every entry in @entries { entry.number <= result }
-  claim if @entries.is_empty() { result == 0 } else { @has_number(result) }
+  claim @last_unreadable <= result
+  claim result == @last_unreadable or @has_number(result)
 
-  @entries.last()?.number else 0
+  max(@entries.last()?.number else @last_unreadable, @last_unreadable)
+}
+
+pub fn Logbook.is_readable_between(self, first: Int, last: Int) -> Bool {
+  claim result == every number in first..last { @has_number(number) }
+
+  for number in first..last {
+    if not @entries.any(entry => entry.number == number) { return false }
+  }
+
+  true
 }
 
 pub fn Logbook.would_be_blind(self, reach: Reach, river_number: RiverNumber) -> Bool {

@@ -30,8 +30,13 @@ pub fn sign_off(logbook: Logbook, reach: Reach) -> SignOff? {
 
   tries = blind_tries(logbook, reach)
   for last in 2..tries.size {
+    invariant every run: SignOff {
+      if earns(logbook, reach, run) { tries[last - 1].number < run.third.number }
+    }
+
     (first, second, third) = (tries[last - 2], tries[last - 1], tries[last])
-    if first.stars() + second.stars() + third.stars() >= stars_to_sign_off {
+    if first.stars() + second.stars() + third.stars() >= stars_to_sign_off
+        and logbook.is_readable_between(first.number, third.number) {
       return SignOff { first, second, third }
     }
   }
@@ -56,6 +61,7 @@ spec fn earns(logbook: Logbook, reach: Reach, run: SignOff) -> Bool {
     and counts_toward(logbook, reach, run.third)
     and run.first.number < run.second.number < run.third.number
     and run.first.stars() + run.second.stars() + run.third.stars() >= 8
+    and logbook.is_readable_between(run.first.number, run.third.number)
     and every other in logbook.entries {
       if counts_toward(logbook, reach, other)
           and run.first.number < other.number < run.third.number {

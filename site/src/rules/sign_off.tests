@@ -32,3 +32,13 @@ test "the first three that earned it stand, whatever comes after" {
       .map(entry => entry.number)
     == [4]
 }
+
+test "an entry that can't be read breaks a run that it lies within, whatever its kind, and no other" {
+  logbook = logbook_of([
+    (:bend, 1, 3), (:run, 1, 3), (:bend, 2, 3), (:run, 2, 3), (:bend, 3, 3), (:run, 3, 3),
+    (:bend, 4, 3),
+  ])
+  is_signed_off =
+    List.filled_by(7, i => sign_off(fixtures.damaged(logbook, [i + 1]), :run) is not none)
+  expect is_signed_off == [true, false, false, false, false, false, true]
+}

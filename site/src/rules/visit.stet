@@ -148,7 +148,8 @@ spec fn Visit.is_entered_once(
     and (every entry: Entry {
       if filed.would_include(before, entry) { entry.number < made.number }
     })
-    and (made.number == 1 or any entry: Entry {
+    and filed.last_unreadable < made.number
+    and (made.number == filed.last_unreadable + 1 or any entry: Entry {
       filed.would_include(before, entry) and entry.number == made.number - 1
     })
 }
