@@ -1,6 +1,6 @@
 // Helpers for the page's tests. The page opens on Alder Run No. 1.
 import json { Json }
-import test_tabs { BrowserTab, css, open_tab, role, wait }
+import test_tabs { BrowserTab, css, open_blank_tab, open_tab, role, wait }
 import ./rules/entry { Entry }
 import ./rules/gauging { Move }
 import ./rules/reach { Reach }
@@ -120,4 +120,21 @@ pub fn with_entries(entries: [Entry]) -> BrowserTab {
   tab.store(:unsent, "stream-gauging.visit", json.encode(Visit { latest: entries }))
   tab.reload()
   tab
+}
+
+pub fn phone() -> BrowserTab {
+  tab = open_blank_tab()
+  tab.add_touch_screen()
+  tab.resize(390, 800)
+  tab.visit("/")
+  tab.set_frame_rate(10)
+  tab
+}
+
+// Where a mark on Alder Run No. 1's tape is in the picture.
+pub fn picture_x(at: Int) -> F64 { 45.0 + 910.0 * F64(at) / 1070.0 }
+
+pub fn tap_river(tab: BrowserTab, at: Int) {
+  tab.finger_down(role(:img, "The river"), picture_x(at), 400.0)
+  tab.finger_up()
 }
