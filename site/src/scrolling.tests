@@ -1,6 +1,6 @@
 // A finger may scroll or zoom the page from anywhere, without choosing anything.
 import test_tabs { BrowserTab, css, role, wait }
-import ./driving { phone, picture_x, text_of, tap_river }
+import ./driving { phone, picture_x, tap_river, text_of }
 
 with test_tabs
 
@@ -36,4 +36,52 @@ test "a swipe up from the water only scrolls, and a sideways drag takes her alon
   expect text_of(tab, "#rod-at") == "5.00 m"
   tab.finger_up()
   expect text_of(tab, "#rod-at") == "5.00 m"
+}
+
+type Gesture = swipe_up | slant_up | swipe_down | pinch | interrupted_drag
+
+// The fingers start at this point of the page, and some of them wander before the browser takes
+// over.
+fn perform(tab: BrowserTab, gesture: Gesture, x: F64, y: F64) {
+  page = css(".page")
+  tab.finger_down(page, x, y)
+  match gesture {
+    :swipe_up => tab.finger_move(page, x, y - 60.0)
+    :slant_up => tab.finger_move(page, x - 45.0, y - 60.0)
+    :swipe_down => tab.finger_move(page, x, y + 60.0)
+    :pinch => {
+      tab.finger_down(page, x, y - 120.0, finger: 2)
+      tab.finger_move(page, x - 100.0, y)
+      tab.finger_up(finger: 2)
+    }
+    :interrupted_drag => {
+      tab.finger_move(page, x - 60.0, y)
+      return tab.cancel_touch()
+    }
+  }
+
+  tab.finger_up()
+}
+
+test "a touch that the browser takes over changes nothing, whichever control it starts on" {
+  set_time_limit(10m)
+  gesture = Gesture.all[each(0..Gesture.all.size)]
+  tab = at_three_meters()
+  tab.tap("Sound, then count")
+  wait(3s)
+  tab.resize(390, 1300)
+  before = tab.screen()
+  top = page_top(tab)
+  var changed_from = List<(F64, F64)>()
+  for control in tab.bounding_boxes(css("main :is(svg[role=img], button, input)")) {
+    (x, y) = (control.x + 0.8 * control.width, control.y + 0.5 * control.height - top)
+    perform(tab, gesture, x, y)
+    wait(1s)
+    if tab.screen() != before {
+      changed_from.push((x.round(), y.round()))
+      tab.type("Place on the tape", "300")
+    }
+  }
+
+  expect changed_from == []
 }
