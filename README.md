@@ -144,6 +144,12 @@ Nor does any time the page. By hand in Chromium, a logbook of 500 entries opened
 - A deletion is saved as one more move. So what's already saved reads as before, but an earlier release
   can't read a gauging or an entry that has one. Reload any tab that's still running one.
 
+## Stray touches and clicks
+
+- A touch that scrolls or zooms the page, or stops it from gliding, chooses nothing. In the picture, a
+  finger chooses by a tap or a sideways drag. The slider jumps to any finger, and goes back if that
+  one was only scrolling or pinching.
+
 ## Gaps and stars
 
 - A gap runs between neighboring stations that have counts, or between one and the water's edge. A

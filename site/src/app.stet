@@ -18,12 +18,13 @@ import ./picture/scene { Scene }
 import ./rules/channels { RiverNumber }
 import ./rules/reach { Reach }
 import ./screen
+import ./scrolling
 
 // Nothing can be entered, or called blind, until the logbook has been read.
 view Page() {
   if archive.is_loading { return }
 
-  <div class="page" on.keydown={keys.press(event)}>
+  <div class="page" on.keydown={keys.press(event)} on.pointerdown={scrolling.note_place(event)} on.pointercancel={scrolling.take_back()}>
     <Masthead/>
     <main>
       if outing.phase == :finished { <Debriefing/> }

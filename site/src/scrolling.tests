@@ -44,18 +44,19 @@ type Gesture = swipe_up | slant_up | swipe_down | pinch | interrupted_drag
 // over.
 fn perform(tab: BrowserTab, gesture: Gesture, x: F64, y: F64) {
   page = css(".page")
+  inward = if x < 195.0 { 1.0 } else { -1.0 }
   tab.finger_down(page, x, y)
   match gesture {
     :swipe_up => tab.finger_move(page, x, y - 60.0)
-    :slant_up => tab.finger_move(page, x - 45.0, y - 60.0)
+    :slant_up => tab.finger_move(page, x + 45.0 * inward, y - 60.0)
     :swipe_down => tab.finger_move(page, x, y + 60.0)
     :pinch => {
       tab.finger_down(page, x, y - 120.0, finger: 2)
-      tab.finger_move(page, x - 100.0, y)
+      tab.finger_move(page, x + 100.0 * inward, y)
       tab.finger_up(finger: 2)
     }
     :interrupted_drag => {
-      tab.finger_move(page, x - 60.0, y)
+      tab.finger_move(page, x + 60.0 * inward, y)
       return tab.cancel_touch()
     }
   }
@@ -69,7 +70,7 @@ test "a touch that the browser takes over changes nothing, whichever control it 
   tab = at_three_meters()
   tab.tap("Sound, then count")
   wait(3s)
-  tab.resize(390, 1300)
+  tab.resize(390, 1600)
   before = tab.screen()
   top = page_top(tab)
   var changed_from = List<(F64, F64)>()
@@ -84,4 +85,33 @@ test "a touch that the browser takes over changes nothing, whichever control it 
   }
 
   expect changed_from == []
+}
+
+test "a swipe from the picture doesn't move her even for a moment, so a count plays on" {
+  set_time_limit(120s)
+  tab = at_three_meters()
+  tab.tap("Sound, then count")
+  tab.scroll_by(css("#count"), 0.0, -800.0)
+  perform(tab, :slant_up, 300.0, 280.0)
+  expect page_top(tab) < 0.0 and text_of(tab, "#counts-left") == "14"
+  wait(3s)
+  expect text_of(tab, "#rod-at, #reading b") == "3.00 m | 68 turns"
+}
+
+test "a finger still taps and drags the slider, and the reel" {
+  set_time_limit(120s)
+  tab = phone()
+  river = role(:img, "The river")
+  tab.finger_down(river, picture_x(each(100, 1000)), 244.0)
+  tab.finger_move(river, picture_x(1000), 244.0)
+  tab.finger_up()
+  expect text_of(tab, "#rod-at") == "1.60 m"
+
+  wait(1s)
+  tab.tap("Place on the tape")
+  expect text_of(tab, "#rod-at") == "5.40 m"
+  tab.finger_down("Place on the tape", 100.0, 10.0)
+  tab.finger_move("Place on the tape", 0.0, 10.0)
+  tab.finger_up()
+  expect text_of(tab, "#rod-at") == "1.10 m"
 }

@@ -1,8 +1,10 @@
 // The controls for working at a station.
+import browser
 import icons { Icon }
 import widgets/dialog
 import ../figures { meters, minutes }
 import ../outing
+import ../scrolling
 import ./guidance { Guidance }
 import ./meter_controls { MeterControls }
 
@@ -125,6 +127,7 @@ view Place() {
         step="10"
         value={outing.rod_at}
         on.input={outing.go_to(F64(value))}
+        on.mount={scrolling.guard_slider(element)}
       />
       <button class="icon small" aria-label="On 10 cm" on.click={outing.step(1)}>
         <Icon name={icons.chevron_right}/>

@@ -1,0 +1,25 @@
+// The browser only says that a touch is a scroll or a zoom once it's under way. By then the slider
+// has jumped to the finger, and the picture may have taken it for a drag, so she's sent back.
+import browser
+import ./outing
+
+var came_from: Int? = none
+var is_stray = false
+
+pub fn note_place(event: PointerEvent) {
+  is_first_finger = browser.event_of(event.handle)?.as<browser.PointerEvent>()?.is_primary
+  @is_stray = is_first_finger != true
+  if not @is_stray { @came_from = outing.rod_at }
+}
+
+pub fn take_back() {
+  @is_stray = true
+  if @came_from is some(at) and at != outing.rod_at { outing.go_to(F64(at)) }
+}
+
+// The slider follows a finger that's half of a pinch. It also jumps to one that only stops the page
+// from gliding, whose one sign is that it can't be canceled.
+pub fn guard_slider(slider: HTMLElement) {
+  slider.on_touchstart(event => if not event.cancelable { @is_stray = true }, passive: false)
+  slider.on_touchend(_ => if @is_stray { take_back() })
+}
