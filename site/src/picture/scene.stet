@@ -55,7 +55,7 @@ pub view Scene() {
     if @touch is :landed(..) { @touch = :lifted }
   }
 
-  // Lifting a finger isn't enough, since one that only stops the page from gliding makes no click.
+  // A tap ends with a mouse's events. A finger that only stops the page from gliding sends none.
   fn tap(event: PointerEvent) {
     if @touch != :lifted { return }
     hold(event)
@@ -75,7 +75,7 @@ pub view Scene() {
     on.pointerdown={if event.button == 0 { press(event) }}
     on.pointermove={follow(event)}
     on.pointerup={release()}
-    on.click={tap(event)}
+    on.mouseup={tap(event)}
     on.pointercancel={cancel()}
   >
     <Backdrop gauging={outing.gauging} rise={outing.gauging.rise()} reel_at={@reel_at}/>
