@@ -24,7 +24,12 @@ import ./scrolling
 view Page() {
   if archive.is_loading { return }
 
-  <div class="page" on.keydown={keys.press(event)} on.pointerdown={scrolling.note_place(event)} on.pointercancel={scrolling.take_back()}>
+  <div
+    class="page"
+    on.keydown={keys.press(event)}
+    on.pointerdown={scrolling.note_place(event)}
+    on.pointercancel={scrolling.take_back()}
+  >
     <Masthead/>
     <main>
       if outing.phase == :finished { <Debriefing/> }

@@ -37,12 +37,17 @@ pub view Scene() {
   }
 
   fn press(event: PointerEvent) {
-    if event.touch or event.pen { @touch = :landed(event.id, event.client_x, event.client_y) } else { hold(event) }
+    if event.touch or event.pen {
+      @touch = :landed(event.id, event.client_x, event.client_y)
+    } else {
+      hold(event)
+    }
   }
 
   fn follow(event: PointerEvent) {
     is_dragging = match @touch {
-      :landed(id, x, y) => event.id == id and (event.client_x - x).abs() >= max((event.client_y - y).abs(), least_drag)
+      :landed(id, x, y) =>
+        event.id == id and (event.client_x - x).abs() >= max((event.client_y - y).abs(), least_drag)
       else => @held_at is not none
     }
 
