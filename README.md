@@ -149,6 +149,9 @@ Nor does any time the page. By hand in Chromium, a logbook of 500 entries opened
 - A touch that scrolls or zooms the page, or stops it from gliding, chooses nothing. In the picture, a
   finger chooses by a tap or a sideways drag. The slider jumps to any finger, and goes back if that
   one was only scrolling or pinching.
+- A second click or tap at the same spot, within half a second, does nothing to what the first one
+  brought there. The same spot is within 8 pixels for a mouse, and 40 for a finger or a pen. Quick
+  presses of a control that stays put each count, and so do keys.
 
 ## Gaps and stars
 

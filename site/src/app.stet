@@ -1,6 +1,7 @@
 import icons { Icon }
 import widgets/dialog
 import ./archive
+import ./double_press
 import ./headset
 import ./keys
 import ./outing
@@ -27,8 +28,10 @@ view Page() {
   <div
     class="page"
     on.keydown={keys.press(event)}
-    on.pointerdown={scrolling.note_place(event)}
-    on.pointercancel={scrolling.take_back()}
+    on.mount={
+      double_press.listen()
+      scrolling.listen()
+    }
   >
     <Masthead/>
     <main>

@@ -18,8 +18,13 @@ fn press_twice(tab: BrowserTab, target: Str, is_touch: Bool) {
   box = tab.bounding_box(target)
   for _ in 0..2 {
     if is_touch {
-      top = tab.bounding_box(css("html")).y
-      tab.finger_down(css("html"), box.x + box.width / 2.0, box.y + box.height / 2.0 - top)
+      layer = if tab.is_visible(css("dialog")) { css("dialog") } else { css("html") }
+      corner = tab.bounding_box(layer)
+      tab.finger_down(
+        layer,
+        box.x + box.width / 2.0 - corner.x,
+        box.y + box.height / 2.0 - corner.y,
+      )
       tab.finger_up()
     } else {
       press(tab)
@@ -130,5 +135,75 @@ test "a double click on the far bank stretches the tape, and chooses no station"
   tab = open_tab("/")
   driving.point_at(tab, 930.0)
   tab.double_click(role(:img, "The river"))
+  expect text_of(tab, "#rod-at") == "1.60 m"
+}
+
+test "a second press counts once half a second has passed, or at another spot" {
+  set_time_limit(120s)
+  tab = phone()
+  tab.hover("Stretch the tape")
+  press(tab)
+  if each(true, false) { wait(510ms) } else { tab.hover("0.2") }
+  press(tab)
+  expect text_of(tab, "[aria-pressed=true]") == "0.2 | 40"
+}
+
+test "quick taps all count on a control that stays put, on its neighbor and in the picture" {
+  set_time_limit(120s)
+  tab = phone()
+  tab.tap("Stretch the tape")
+  wait(1s)
+  for _ in 0..3 { tab.tap("On 10 cm") }
+  expect text_of(tab, "#rod-at") == "1.90 m"
+
+  for at in [500, 530] { driving.tap_river(tab, at) }
+  expect text_of(tab, "#rod-at") == "5.30 m"
+
+  for (label, x) in [("20", tab.bounding_box("20").width - 10.0), ("40", 10.0)] {
+    tab.finger_down(label, x, 15.0)
+    tab.finger_up()
+    expect text_of(tab, "[aria-pressed=true]") == "0.6 | {label}"
+  }
+}
+
+test "a key still works straight after a press that was dropped" {
+  tab = three_stations()
+  tab.click("Delete this station")
+  tab.double_click("Keep it")
+  tab.press_in("On 10 cm", "enter")
+  expect text_of(tab, "#rod-at") == "9.10 m"
+}
+
+test "a double click on a link doesn't follow the next one, which ending her count has brought" {
+  tab = driving.resumed(:run, 1, fixtures.even_crossing(200, 920, 120, 40))
+  tab.resize(1280, 1000)
+  link = css("#guidance button")
+  tab.click(link)
+  (aimed_at, label) = (text_of(tab, "#rod-at"), tab.texts(link))
+  tab.click(css("#count"))
+  press_twice(tab, link, false)
+  expect tab.texts(link).size == 1 and tab.texts(link) != label
+  expect text_of(tab, "#rod-at") == aimed_at
+}
+
+test "a second tap doesn't move a slider that the first one uncovered" {
+  set_time_limit(120s)
+  tab = phone()
+  tab.tap("Stretch the tape")
+  wait(1s)
+  tab.tap("Sound, then count")
+  wait(3s)
+
+  // This finds where the answer will be, and scrolls the slider to just there.
+  tab.tap("Delete this station")
+  answer = tab.bounding_box("Keep it")
+  tab.press("escape")
+  wait(1s)
+  slider = tab.bounding_box("Place on the tape")
+  tab.scroll_by(css("#count"), 0.0, slider.y + slider.height / 2.0 - answer.y - answer.height / 2.0)
+  tab.tap("Delete this station")
+  wait(1s)
+  expect tab.bounding_box("Place on the tape").overlaps(answer)
+  press_twice(tab, "Keep it", true)
   expect text_of(tab, "#rod-at") == "1.60 m"
 }

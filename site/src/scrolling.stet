@@ -6,13 +6,17 @@ import ./outing
 var came_from: Int? = none
 var is_stray = false
 
-pub fn note_place(event: PointerEvent) {
-  is_first_finger = browser.event_of(event.handle)?.as<browser.PointerEvent>()?.is_primary
-  @is_stray = is_first_finger != true
-  if not @is_stray { @came_from = outing.rod_at }
+pub fn listen() {
+  window.on_pointerdown(event => note_place(event), capture: true)
+  window.on_pointercancel(_ => take_back(), capture: true)
 }
 
-pub fn take_back() {
+fn note_place(event: browser.PointerEvent) {
+  @is_stray = not event.is_primary
+  if event.is_primary { @came_from = outing.rod_at }
+}
+
+fn take_back() {
   @is_stray = true
   if @came_from is some(at) and at != outing.rod_at { outing.go_to(F64(at)) }
 }

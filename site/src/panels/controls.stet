@@ -2,6 +2,7 @@
 import browser
 import icons { Icon }
 import widgets/dialog
+import ../double_press
 import ../figures { meters, minutes }
 import ../outing
 import ../scrolling
@@ -127,7 +128,10 @@ view Place() {
         step="10"
         value={outing.rod_at}
         on.input={outing.go_to(F64(value))}
-        on.mount={scrolling.guard_slider(element)}
+        on.mount={
+          double_press.guard_slider(element)
+          scrolling.guard_slider(element)
+        }
       />
       <button class="icon small" aria-label="On 10 cm" on.click={outing.step(1)}>
         <Icon name={icons.chevron_right}/>

@@ -45,5 +45,6 @@ pub view TryLink(at: Int) {
     Window.scroll_into_view("stage")
   }
 
-  <button class="link" on.click={follow()}>"Try {meters(at)} m"</button>
+  // Following the link ends a count, which may bring a link to another mark in its place.
+  <button key={at} class="link" on.click={follow()}>"Try {meters(at)} m"</button>
 }

@@ -1,4 +1,4 @@
-import test_tabs { BrowserTab, becomes_true, css, open_tab }
+import test_tabs { BrowserTab, becomes_true, css, open_tab, wait }
 import ../driving { text_of, three_stations, visit }
 
 with test_tabs
@@ -93,6 +93,9 @@ test "the warning and both buttons stay in sight, while she reaches every kind a
     tab.click(reach.title)
     expect tab.is_checked(reach.title)
     expect is_inside(tab, ".reach:nth-child({i + 1}) input", ".choices")
+
+    // The list may scroll the next kind to this same spot, and that mustn't be a double click.
+    wait(1s)
   }
 
   tab.press("tab")
