@@ -1,0 +1,76 @@
+// What the page teaches about counting at several heights.
+import test_tabs { BrowserTab, css, open_tab }
+import ./driving { count_at, delete_at, text_of, visit }
+import ./rules/fixtures { crossing }
+import ./rules/gauging { Move }
+import ./rules/meter { Height }
+
+with test_tabs
+
+const reminder =
+  "Your count here at 0.6 stays in the average, at double weight, unless you delete the station."
+
+const lesson = "0.6 stayed in at double weight. Over weed, 0.2 and 0.8 alone do better."
+
+fn is_reminded(tab: BrowserTab) -> Bool { tab.has_text(css("[aria-label='Field kit']"), reminder) }
+
+fn height_lesson(tab: BrowserTab) -> Text {
+  tab.click(css("[role=tab] span", text: "Meter height"))
+  text_of(tab, "#lesson")
+}
+
+test "the briefing asks for two heights in place of one, and the field guide gives the average" {
+  tab = open_tab("/")
+  visit(tab, "Crowfoot Ford")
+  expect text_of(tab, ".aside").contains("count at 0.2 and 0.8 in place of 0.6")
+  expect text_of(tab, ".guide-notes p")
+    .contains("several heights are averaged, with double weight for 0.6")
+}
+
+test "the controls say that a count at 0.6 stays in, until she deletes the station" {
+  set_time_limit(120s)
+  tab = driving.resumed(:weeds, 3, [:stretch_tape])
+  tab.set_frame_rate(10)
+  speed = "tbody tr:nth-child(2) > :nth-child(6)"
+  count_at(tab, 410)
+  expect text_of(tab, speed) == "0.323" and not is_reminded(tab)
+  for height in ["0.2", "0.8"] {
+    tab.click(height)
+    expect is_reminded(tab)
+    count_at(tab, 410)
+  }
+
+  expect text_of(tab, speed) == "0.390" and is_reminded(tab)
+
+  delete_at(tab, 410)
+  for height in ["0.2", "0.8"] {
+    tab.click(height)
+    count_at(tab, 410)
+  }
+
+  expect text_of(tab, speed) == "0.454" and not is_reminded(tab)
+}
+
+// A crossing of Crowfoot Ford No. 3, with these heights where there's weed.
+fn ford(over_weed: [Height]) -> List<Move> {
+  var moves: List<Move> = [:stretch_tape]
+  for at in 170..=770 by 60 {
+    heights: [Height] = if [410, 470, 530, 650, 710].has(at) { over_weed } else { [:middle] }
+    moves.extend(crossing([at], heights, 40)[1..])
+  }
+
+  moves + [Move.finish]
+}
+
+test "the debrief says what a third count did over weed, and only if she took one" {
+  set_time_limit(120s)
+  tab = driving.resumed(:weeds, 3, ford([:middle, :upper, :lower]))
+  expect text_of(tab, "#verdict dd") == "1.945 | 2.061 | −5.6%"
+  expect text_of(tab, "[role=tab]:nth-child(4) b") == "−5.3%"
+  expect height_lesson(tab).contains(lesson)
+
+  again = driving.resumed(:weeds, 3, ford([:upper, :lower]))
+  expect text_of(again, "#verdict dd") == "2.032 | 2.061 | −1.4%"
+  expect text_of(again, "[role=tab]:nth-child(4) b") == "−1.1%"
+  expect not height_lesson(again).contains("double weight")
+}
