@@ -74,3 +74,23 @@ test "the debrief says what a third count did over weed, and only if she took on
   expect text_of(again, "[role=tab]:nth-child(4) b") == "−1.1%"
   expect not height_lesson(again).contains("double weight")
 }
+
+test "whichever heights she counts at, she's told just when 0.6 is mixed with another" {
+  set_time_limit(5m)
+  counted = Height.all.filter(_ => each(false, true))
+
+  // The neighbors show that it goes by one station's counts, and not by the whole notebook's.
+  neighbors = crossing([350], [:middle], 40) + crossing([470], [:upper, :lower], 40)[1..]
+  tab = driving.resumed(:weeds, 3, neighbors + crossing([410], counted, 40)[1..])
+  tab.set_frame_rate(10)
+  controls = css("#place, .segmented, #count")
+  places = tab.bounding_boxes(controls)
+  for height in Height.all {
+    tab.click(height.label)
+    expect is_reminded(tab) == (height != :middle and counted.has(:middle))
+    expect tab.bounding_boxes(controls) == places
+  }
+
+  driving.finish(tab)
+  expect height_lesson(tab).contains(lesson) == (counted.has(:middle) and counted.size > 1)
+}
