@@ -125,7 +125,9 @@ Nor does any time the page. By hand in Chromium, a logbook of 500 entries opened
 - Pointing at a place is free, and shows nothing of its depth. The rod goes down when she sounds it.
   Until then she stands at the same depth everywhere, with her legs lost in the water.
 - A sounding with no count makes no strip. A second count at one height replaces the first. Counts
-  at several heights are averaged, with double weight for 0.6.
+  at several heights are averaged, with double weight for 0.6. So over weed, 0.2 and 0.8 alone do
+  better. The controls remind her of a station's count at 0.6 while the meter is at another height
+  there, and the debrief's word on meter height says so if any station has both.
 - The clock runs only for work: 15 s to sound, 15 s to set the meter, the count itself, and 5 s for
   each meter waded. Once the river starts to rise, it comes up 12 cm in eight minutes, and work stops.
 - The true flow is the one on arrival. You may finish with flags showing, and try a river again.

@@ -52,6 +52,9 @@ fn lesson(gauging: Gauging, debrief: Debrief, cause: Cause) -> Text {
     :eddies => "{cubic_meters(debrief.truth.upstream)} m³/s ran upstream, under {meters(debrief.truth.eddy_width)} m of the tape. "
       + "Your notebook subtracted {cubic_meters(gauging.tally().upstream())}. {worst}"
     :counts => "The current surges and slackens, and it takes about 40 seconds to even out. {worst}"
+    :height if gauging.notebook.stations.any(station => station.mixes_middle_with_another()) =>
+      "Where you counted at 0.6 and at another height, 0.6 stayed in at double weight. "
+        + "Over weed, 0.2 and 0.8 alone do better. {worst}"
     :height =>
       "A count at 0.6 gives the mean speed over gravel, but over weed it takes 0.2 and 0.8. {worst}"
     :rising if gauging.rise() == 0.0 => "You were out before the level changed."

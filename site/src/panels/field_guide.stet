@@ -23,7 +23,9 @@ pub view FieldGuide() {
       <h3><Icon name={icons.timer}/>"Count the turns"</h3>
       <p>
         "The cups turn once for every {millimeters_per_turn / 10} cm of water. A long count evens out the surges, "
-        "but rain is coming. The clock only runs while you wade and measure."
+        "but rain is coming. The clock only runs while you wade and measure. "
+        "A station's counts at several heights are averaged, with double weight for 0.6. "
+        "So over weed, count at only 0.2 and 0.8."
       </p>
     </div>
     <div>

@@ -4,6 +4,9 @@
 .segmented { display: flex; width: auto }
 .segmented button { flex: 1 }
 
-.readout { display: flex; align-items: center; gap: 1rem }
+.reminder { font-size: .85rem; line-height: 1.25 }
+
+/* It takes up the panel's spare room, so no control above it moves when the reminder comes or goes. */
+.readout { flex: 1; display: flex; align-items: center; gap: 1rem }
 #reading { display: grid; font-variant-numeric: tabular-nums }
 #reading b { font-size: 1.5rem; line-height: 1.2 }

@@ -41,6 +41,11 @@ pub view MeterControls() {
       "Replace this count"
     }
   </button>
+  if outing.height != :middle and outing.station?.middle is not none {
+    <p class="reminder flagged">
+      "Your count here at 0.6 stays in the average, at double weight, unless you delete the station."
+    </p>
+  }
   <div class="readout">
     if outing.meter_count is some(count) {
       <Readout count={count} progress={outing.count_progress}/>

@@ -15,7 +15,7 @@ pub table Reach | title: Str        | permitted_percent: Int | counts: Int | ste
 pub table briefing(reach: Reach) -> Str {
   :run      => "A straight gravel run. Learn the routine, and crowd your stations where it's deep and fast."
   :bend     => "The deep water hugs one bank, where a rock has turned some of it around."
-  :weeds    => "Weed slows the water near the bed, so count at both 0.2 and 0.8 wherever you see it."
+  :weeds    => "Weed slows the water near the bed, so wherever you see it, count at 0.2 and 0.8 in place of 0.6."
   :boulders => "Fast chutes run between the boulders, and behind each one the water slides upstream."
   :storm    => "It's already raining in the hills. There isn't time for every count to be a long one."
 }

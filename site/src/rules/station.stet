@@ -45,6 +45,10 @@ pub fn Station.is_metered(self) -> Bool {
   @upper is not none or @middle is not none or @lower is not none
 }
 
+pub fn Station.mixes_middle_with_another(self) -> Bool {
+  @middle is not none and (@upper is not none or @lower is not none)
+}
+
 pub fn Station.vertical(self) -> Vertical {
   claim result.at == @at and result.depth == @depth
 
