@@ -53,6 +53,24 @@ async function learnPixels(png) {
   }
 }
 
+// Every piece of text that's in sight has to stand out from what's behind it.
+function textFaults() {
+  const found = []
+  const texts = document.createTreeWalker(document.querySelector('dialog[open]') ?? document.body, NodeFilter.SHOW_TEXT)
+  while (texts.nextNode()) {
+    const { data, parentElement } = texts.currentNode
+    const range = new Range()
+    range.selectNode(texts.currentNode)
+    const [box] = range.getClientRects()
+    if (!box || !/\w/.test(data) || parentElement.closest('.sr-only')) continue
+
+    const isInSight = document.elementsFromPoint(box.x + box.width / 2, box.y + box.height / 2).includes(parentElement)
+    if (isInSight && seen.contrast(box) < 4.5) found.push(`"${data}" can't be read`)
+  }
+
+  return found
+}
+
 function debriefFaults() {
   const found = []
   const box = element => element.getBoundingClientRect()
@@ -60,7 +78,7 @@ function debriefFaults() {
   for (const cause of causes) {
     const [label, track, figure] = cause.children
     for (const text of [label, figure]) {
-      if (seen.contrast(box(text)) < 7) found.push(`"${text.textContent}" can't be read`)
+      if (seen.contrast(box(text)) < 7) found.push(`"${text.textContent}" is faint`)
     }
 
     // These are measured just inside and outside the bar's top, away from the line at zero.
@@ -88,27 +106,39 @@ function debriefFaults() {
 
 for (const scheme of ['light', 'dark']) {
   await withPage({ 'forced-colors': 'active', 'prefers-color-scheme': scheme }, async ({ send, run }) => {
-    async function check(screen, findFaults) {
+    async function check(screen, ...finders) {
       await run(settle)
       await run(learnPixels, (await send('Page.captureScreenshot')).data)
-      for (const fault of await run(findFaults)) faults.push(`${scheme}, ${screen}: ${fault}`)
+      for (const findFaults of [textFaults, ...finders]) {
+        for (const fault of await run(findFaults)) faults.push(`${scheme}, ${screen}: ${fault}`)
+      }
     }
 
     await run(use, 'Choose a river')
     await run(use, "Giant's Marbles")
     await run(use, 'River number', 77)
+    await check('chooser')
     await run(use, 'Go there')
+    await check('briefing')
     await run(use, 'Stretch the tape')
     for (const at of [220, 400, 520]) {
       await run(use, 'Place on the tape', at)
       await run(use, 'Sound, then count')
     }
 
+    await run(use, '0.2')
+    await check('wading')
     await run(use, 'Finish, and see the river')
+    await check('question')
     await run(use, 'Finish anyway')
     for (const cause of ['Eddies+24.7%', 'Wide spacing']) {
       await run(use, cause)
       await check(`debrief on ${cause}`, debriefFaults)
+    }
+
+    for (const button of ['Logbook', 'Entry 1', 'Field guide']) {
+      await run(use, button)
+      await check(button)
     }
   })
 }
