@@ -20,3 +20,11 @@ h3 { font-size: .85rem }
 
 .track { position: relative; height: 1.2rem; background: linear-gradient(var(--muted-foreground) 0 0) center / 1px 100% no-repeat }
 .track i { position: absolute; inset-block: .25rem; background: #f08a3c }
+
+/* Forced colors would erase the bars, which are backgrounds, and turn the chosen cause's text pale. */
+@media (forced-colors: active) {
+  .panel :global([role=tab]) { color: CanvasText }
+  .panel :global([role=tab][aria-selected=true]) { forced-color-adjust: none; background: Highlight; color: HighlightText }
+  .track { forced-color-adjust: none; background-image: linear-gradient(currentColor 0 0) }
+  .track i { background: currentColor }
+}
