@@ -20,6 +20,7 @@ and best stars are kept in the browser, and are the same in all of its tabs.
 
     stet run --watch    # serves the page, and needs Node 22.15 or later
     stet test           # runs the tests, some of which need Chromium
+    stet test --scripts # also checks the built site in forced colors
     stet prove          # proves the claims
     stet release        # writes the site to site/dist
 
@@ -64,7 +65,8 @@ stretching the tape, sounding, counting, deleting a station or finishing.
 - **The stars follow the rule under "Gaps and stars",** from her notebook's total, flags and gaps, and
   the debrief's errors. No gauging earns three with a scatter over its limit.
 
-And these are proved for every logbook. They go by the entries that can be read.
+And these are proved for every logbook. An entry that can't be read is known only by its number, so
+blind tries and repeats go by the others.
 
 - **Ending a gauging adds one entry, and changes no other.** That goes for finishing, for leaving
   after a sounding, even a deleted one, and for finding a finished gauging that has no entry. The entry
@@ -105,11 +107,25 @@ The proofs stop at these, which are only tested:
   IndexedDB, where counting doesn't touch it. Noticing that the newest entry can't be read is only
   tested too, and so are the warning and the lines of logbook.csv that own up to unreadable entries.
 - **What the page prints and draws,** with its reasons for refusing a move and its choice of advice.
-  That includes logbook.csv, her last two blind tries, and that looking back does no fieldwork.
+  That includes logbook.csv, her last two blind tries, and that looking back does no fieldwork. A script
+  reads each screen's pixels in light and dark forced colors, as Chromium emulates them.
+- **That scrolling and double clicks choose nothing.** Tests swipe and pinch from every control of the
+  fieldwork, and press the page's labeled buttons twice. A finger that stops the page from gliding, and
+  a double tap on a busy page, were only tried by hand. All touches were emulated.
 
 No test listens to the meter's clicks, sees the picture's animations run, or kills a real browser.
 Nor does any time the page. By hand in Chromium, a logbook of 500 entries opened in 0.13 s and one of
 5,000 in 0.5 s, and a count took no longer with either than with one entry.
+
+## What can still cost her
+
+- **A rollback** to a release that can't read her newest entry may give its number to her next
+  gauging, and that entry is then lost for good.
+- **With storage full,** the page warns that it couldn't save, and a reload undoes the unsaved work.
+  If that was a finish, its entry goes too, and a river whose bed she has seen still counts as blind.
+- **Two tabs that save at the same instant** may lose one move, such as a count, with no warning.
+- **A phone's notebook,** at 640 pixels and under, leaves out the turns and the meter's height. So it
+  can't show her which station she counted at the wrong height.
 
 ## Where the brief was silent
 
@@ -209,6 +225,7 @@ it, or trying a river in another browser first.
 In site/src, rules/ has the rules and their claims, with no vars or views. outing.stet has the
 state, archive.stet files the logbook's entries, and screen.stet says what a tab is showing. picture/
 has the drawings, and panels/ has the controls, the notebook, the debrief and the logbook.
+scrolling.stet and double_press.stet listen to the whole window for stray touches and clicks.
 package.stet lets only rules/ and the debrief's picture call the functions that look under the water.
 
 The page uses Stet's look, icons, dialog, tabs, shortcuts and data table. It leaves out zoomable,
