@@ -3,12 +3,9 @@ import test_tabs { BrowserTab, TabStorageArea, css, open_blank_tab, open_tab, wa
 import ./driving { follow, in_logbook, text_of, three_stations }
 import ./rules/fixtures { plan_b }
 import ./rules/gauging { Move }
+import ./saves { filed_entry, visit_key }
 
 with test_tabs
-
-fn filed_entry(tab: BrowserTab, number: Int) -> Entry? {
-  json.decode<Entry>((try tab.stored_file("stream-gauging.logbook/{number}")).text())
-}
 
 test "a finished gauging and an abandoned one are each filed under their numbers" {
   tab = three_stations()
@@ -30,8 +27,6 @@ test "an entry has the date where she is" {
   driving.finish(tab)
   expect filed_entry(tab, 1).map(entry => "{entry.date}") == date
 }
-
-const visit_key = "stream-gauging.visit"
 
 fn rivers(tab: BrowserTab) -> List<Text> { in_logbook(tab, "tbody tr > :nth-child(3)") }
 
@@ -124,7 +119,7 @@ test "entries that were made while storage was full are all saved once there's r
 test "an entry that a crash kept from being filed is filed when the page next opens" {
   tab = three_stations()
   driving.visit(tab, "Heron Bend")
-  tab.store_file("stream-gauging.logbook/1", none)
+  tab.store_file(saves.entry_key(1), none)
   tab.reload()
   expect filed_entry(tab, 1)?.reported == 2456 and rivers(tab) == ["Alder Run No. 1"]
 }
@@ -143,7 +138,7 @@ test "an entry that can't be read is owned up to, and the others keep their numb
   set_time_limit(120s)
   tab = open_tab("/")
   for number in 1..=3 { finish_empty(tab, number) }
-  tab.store_file("stream-gauging.logbook/1", "torn".bytes)
+  saves.tear_filed(tab, 1)
   tab.reload()
   expect in_logbook(tab, "tbody tr > :first-child") == ["Entry 3", "Entry 2"]
   expect in_logbook(tab, ".alert")[0].starts_with("This browser couldn't read 1 entry.")
@@ -188,8 +183,6 @@ test "with 500 entries, none is dropped, and a count saves no more than the newe
 
   follow(tab, [:finish])
   tab.reload()
-  tab.click("Logbook")
-  tab.click("Download the logbook")
-  numbers = tab.downloads()[0].text().lines()[1..].map(line => line.cut(',').0.to_int() else 0)
+  numbers = driving.csv_lines(tab).map(line => line.cut(',').0.to_int() else 0)
   expect numbers == List.filled_by(501, i => i + 1)
 }

@@ -1,8 +1,9 @@
 // Deleting a station, done with the controls.
 import test_tabs { BrowserTab, css, open_blank_tab, open_tab, wait }
-import ./driving { count_at, delete_at, follow, text_of, three_stations, visit, wading }
+import ./driving { count_at, delete_at, follow, stars, text_of, three_stations, visit, wading }
 import ./rules/fixtures { crossing, even_crossing, plan_a }
 import ./rules/gauging { Move }
+import ./saves { visit_key }
 
 with test_tabs
 
@@ -72,7 +73,7 @@ test "a count at the wrong height is gone from the debrief and the entry, but it
 
   follow(tab, [:finish])
   expect text_of(tab, "#verdict dd") == "2.782 | 2.792 | −0.4%"
-  expect text_of(tab, "#scatter b") == "Scatter 2.1%" and tab.count(css("#verdict .earned")) == 3
+  expect text_of(tab, "#scatter b") == "Scatter 2.1%" and stars(tab) == 3
   expect not tab.screen().contains("Delete")
   seen = tab.texts(css("#verdict, [role=tab], #lesson, .notebook"))
 
@@ -112,7 +113,7 @@ test "with no count left she can still delete, and the gap that it leaves costs 
   expect text_of(tab, "#gaps li") == "8.40–10.50 m" and tab.count(css("#gaps button")) == 0
 
   tab.click("Finish, and see the river")
-  expect text_of(tab, "#verdict dd").ends_with("−0.3%") and tab.count(css("#verdict .earned")) == 1
+  expect text_of(tab, "#verdict dd").ends_with("−0.3%") and stars(tab) == 1
 }
 
 test "a mark that's sounded afresh reads the river as it now is" {
@@ -260,7 +261,7 @@ test "a tab that hasn't heard of a count doesn't delete it unasked" {
   tab = wading()
   follow(tab, [:sound(500)])
   counted = driving.saved_visit(:run, 1, crossing([500], [:middle], 40))
-  tab.store(:unsent, "stream-gauging.visit", counted, is_heard: false)
+  tab.store(:unsent, visit_key, counted, is_heard: false)
   tab.click(offer)
   tab.reload()
   expect figures(tab) == "2.420 m³/s | 13 | 16:30"
@@ -308,7 +309,7 @@ test "the most deletions that a gauging has time for are saved, and go in its en
   again = List.filled(166, `,{"delete":300},{"sound":300}`).join("")
   tab = open_tab("/")
   text = `{"reach":"boulders","number":77,"moves":["stretch_tape",{"sound":300}` + again + "]}"
-  tab.store(:unsent, "stream-gauging.visit", text)
+  tab.store(:unsent, visit_key, text)
   tab.reload()
   expect tab.count(css(".sounding")) == 1 and tab.has_text(css("#guidance"), "too high to wade")
   delete_at(tab, 300)

@@ -1,10 +1,11 @@
 // Helpers for the page's tests. The page opens on Alder Run No. 1.
 import json { Json }
-import test_tabs { BrowserTab, css, open_blank_tab, open_tab, role, wait }
+import test_tabs { BrowserTab, TestFile, css, open_blank_tab, open_tab, role, wait }
 import ./rules/entry { Entry }
 import ./rules/gauging { Move }
 import ./rules/reach { Reach }
 import ./rules/visit { Visit }
+import ./saves { visit_key }
 
 pub fn wading() -> BrowserTab {
   tab = open_tab("/")
@@ -24,12 +25,15 @@ pub fn saved_visit(reach: Reach, number: Int, moves: [Move]) -> Text {
 // Opens the page as if she had made these moves on an earlier day.
 pub fn resumed(reach: Reach, number: Int, moves: [Move]) -> BrowserTab {
   tab = open_tab("/")
-  tab.store(:unsent, "stream-gauging.visit", saved_visit(reach, number, moves))
+  tab.store(:unsent, visit_key, saved_visit(reach, number, moves))
   tab.reload()
   tab
 }
 
 pub fn text_of(tab: BrowserTab, selector: Str) -> Text { tab.texts(css(selector)).join(" | ") }
+
+// How many stars the debrief shows.
+pub fn stars(tab: BrowserTab) -> Int { tab.count(css("#verdict .earned")) }
 
 pub fn number_in(tab: BrowserTab, selector: Str, attribute: Str) -> F64 {
   text = tab.attribute(css(selector), attribute) else panic("there's no such attribute")
@@ -114,10 +118,25 @@ pub fn in_logbook(tab: BrowserTab, selector: Str) -> List<Text> {
   texts
 }
 
+// Opens the logbook, downloads it, and goes back.
+pub fn download(tab: BrowserTab) -> TestFile {
+  earlier = tab.downloads().size
+  tab.click("Logbook")
+  tab.click("Download the logbook")
+  tab.click("Back to your gauging")
+  [file] = tab.downloads()[earlier..] else panic("there isn't just one download")
+  file
+}
+
+// The lines of logbook.csv, under its header.
+pub fn csv_lines(tab: BrowserTab) -> List<Text> {
+  download(tab).text().lines()[1..].map(line => "{line}")
+}
+
 // Opens the page with these entries in the logbook, which it then files.
 pub fn with_entries(entries: [Entry]) -> BrowserTab {
   tab = open_tab("/")
-  tab.store(:unsent, "stream-gauging.visit", json.encode(Visit { latest: entries }))
+  tab.store(:unsent, visit_key, json.encode(Visit { latest: entries }))
   tab.reload()
   tab
 }

@@ -1,11 +1,9 @@
 import test_tabs { open_tab }
+import ./driving
 import ./rules/fixtures { logbook_of }
 
 test "with no entries, the download is the header alone" with test_tabs {
-  tab = open_tab("/")
-  tab.click("Logbook")
-  tab.click("Download the logbook")
-  [file] = tab.downloads() else panic("there isn't just one download")
+  file = driving.download(open_tab("/"))
   expect file.name == "logbook.csv"
   expect file.text()
     == "entry,date,river,number,try,counts,seconds,reported,true,error,scatter,cause,stars,result\n"

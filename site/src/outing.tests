@@ -1,7 +1,8 @@
 import json
 import test_tabs { BrowserTab, TabStorageArea, css, open_tab, role, wait }
-import ./driving { count_at, text_of, three_stations, wading }
+import ./driving { count_at, stars, text_of, three_stations, wading }
 import ./rules/fixtures { crossing }
+import ./saves
 
 with test_tabs
 
@@ -90,7 +91,7 @@ test "a tab that hasn't heard that the counts are gone shows no reading" {
   tab.click("Sound the depth")
   tab.click("0.2")
   spent = Visit { moves: crossing(List.filled(14, 500), [:middle], 10) }
-  tab.store(:unsent, "stream-gauging.visit", json.encode(spent), is_heard: false)
+  tab.store(:unsent, saves.visit_key, json.encode(spent), is_heard: false)
   tab.click(css("#count"))
   expect tab.count(css("#reading")) == 0 and text_of(tab, "#counts-left") == "0"
 }
@@ -136,12 +137,12 @@ test "three stars are kept for the kind of river that earned them" {
   under_flags = [540, 740, 640, 490]
   tab = driving.resumed(:bend, 7, crossing(across + under_flags, [:middle], 40))
   tab.click("Finish, and see the river")
-  expect tab.count(css("#verdict .earned")) == 3
+  expect stars(tab) == 3
 
   tab.reload()
   tab.click("Choose a river")
-  stars = List.filled_by(5, i => tab.count(css(".reach:nth-child({i + 1}) .earned")))
-  expect stars == [0, 3, 0, 0, 0]
+  best = List.filled_by(5, i => tab.count(css(".reach:nth-child({i + 1}) .earned")))
+  expect best == [0, 3, 0, 0, 0]
 }
 
 test "gauging it again brings back the same river, with an empty notebook" {
@@ -166,7 +167,7 @@ test "a visit that's already saved reads as it did on the day" {
   text = `{"reach":"KIND","number":7,"moves":["stretch_tape",{"sound":400},`
     + `{"count":[400,"middle",10]},{"sound":600},{"count":[600,"lower",20]},"finish"]}`
   tab = open_tab("/")
-  tab.store(:local, "stream-gauging.visit", text.replace("KIND", kind))
+  tab.store(:local, saves.visit_key, text.replace("KIND", kind))
   tab.reload()
   expect text_of(tab, "#verdict dd") == figures
 }
@@ -175,8 +176,8 @@ test "a notebook and stars that an earlier release saved are carried on from" {
   set_time_limit(120s)
   tab = open_tab("/")
   begun = Visit { reach: :bend, number: 7, moves: crossing([500], [:middle], 40) }
-  tab.store(:local, "stream-gauging.visit", json.encode(begun))
-  tab.store(:local, "stream-gauging.records", `{"stars":{"run":2}}`)
+  tab.store(:local, saves.visit_key, json.encode(begun))
+  tab.store(:local, saves.records_key, `{"stars":{"run":2}}`)
   tab.reload()
   count_at(tab, 700)
   tab.reload()
@@ -192,7 +193,7 @@ test "a saved visit that can't be read gives way to a new one" {
   tab = open_tab("/")
   too_short = `{"reach":"bend","moves":["stretch_tape",{"sound":400},{"count":[400,"middle",0]}]}`
   area = each(TabStorageArea.local, TabStorageArea.unsent)
-  tab.store(area, "stream-gauging.visit", each(`{"reach":`, `{"number":0}`, too_short))
+  tab.store(area, saves.visit_key, each(`{"reach":`, `{"number":0}`, too_short))
   tab.reload()
   tab.click("Stretch the tape")
   expect text_of(tab, ".site") == "Alder Run · No. 1" and text_of(tab, "#counts-left") == "14"

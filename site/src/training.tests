@@ -1,16 +1,15 @@
 // A trainee's first day with the logbook, done with the controls from start to end.
 import clock { FakeClock }
 import test_tabs { BrowserTab, css, open_tab, wait }
-import ./driving { follow, gauge, in_logbook, text_of, visit }
+import ./driving { follow, gauge, in_logbook, stars, text_of, visit }
 import ./rules/fixtures { crossing, plan_a, plan_b, plan_c }
 import ./rules/gauging { Move }
+import ./saves { records_key }
 
 with test_tabs
 
 // This is 09:00 UTC on 8 January 2027.
 with Clock = FakeClock { ms: 1_799_398_800_000 }
-
-fn stars(tab: BrowserTab) -> Int { tab.count(css("#verdict .earned")) }
 
 fn check_fits(tab: BrowserTab, selector: Str) {
   for width in [320, 390, 800] {
@@ -68,8 +67,7 @@ test "six gaugings sign her off on Alder Run, and are handed in" {
   expect tab.count(css(".true-bed, .currents, #verdict")) == 0
 
   tab.click("Back to the logbook")
-  tab.click("Download the logbook")
-  expect tab.downloads()[0].text() == """
+  expect driving.download(tab).text() == """
     entry,date,river,number,try,counts,seconds,reported,true,error,scatter,cause,stars,result
     1,2027-01-08,Alder Run,4,blind,14,615,3.256,3.184,2.3,12.4,Wide spacing,2,finished
     2,2027-01-08,Alder Run,4,repeat,14,1035,3.232,3.184,1.5,1.9,Wide spacing,3,finished
@@ -120,7 +118,7 @@ test "looking back in the middle of a gauging costs nothing" {
 test "a browser from before the logbook keeps its best stars, and its gauging becomes entry 1" {
   set_time_limit(5m)
   tab = driving.resumed(:run, 5, plan_b() + [Move.finish])
-  tab.store(:unsent, "stream-gauging.records", `{"stars":{"run":3,"bend":2}}`)
+  tab.store(:unsent, records_key, `{"stars":{"run":3,"bend":2}}`)
   tab.reload()
   tab.click("Choose a river")
   expect tab.count(css(".reach:nth-child(2) .earned")) == 2

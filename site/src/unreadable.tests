@@ -1,42 +1,17 @@
 // Entries that can't be read, as the page and the download show them.
 import clock { FakeClock }
-import json
 import test_tabs { BrowserTab, css, open_tab }
-import ./driving { follow, gauge, in_logbook, text_of, with_entries }
+import ./driving { csv_lines, follow, gauge, in_logbook, text_of, with_entries }
 import ./rules/fixtures { crossing, logbook_of, plan_a, plan_b, plan_c }
-import ./rules/visit { Visit }
+import ./saves { damage, tear_filed }
 
 with test_tabs
 
 // This is 09:00 UTC on 8 January 2027.
 with Clock = FakeClock { ms: 1_799_398_800_000 }
 
-const visit_key = "stream-gauging.visit"
-
-fn tear_filed(tab: BrowserTab, number: Int) {
-  tab.store_file("stream-gauging.logbook/{number}", "torn".bytes)
-}
-
-// The saved visit has a copy of the newest entries, which has to go too.
-fn damage(tab: BrowserTab, number: Int) {
-  var saved = json.decode<Visit>(tab.stored(:unsent, visit_key) else panic("nothing was saved"))
-  saved.latest.retain(entry => entry.number != number)
-  tab.store(:unsent, visit_key, json.encode(saved), is_heard: false)
-  tear_filed(tab, number)
-  tab.reload()
-}
-
-// The lines of logbook.csv, under its header.
-fn handed_in(tab: BrowserTab) -> List<Text> {
-  tab.click("Logbook")
-  tab.click("Download the logbook")
-  tab.click("Back to your gauging")
-  file = tab.downloads().last() else panic("nothing was downloaded")
-  file.text().lines()[1..].map(line => "{line}")
-}
-
 fn results(tab: BrowserTab) -> Text {
-  handed_in(tab).map(line => line.cut_last(',').1 else "").join(", ")
+  csv_lines(tab).map(line => line.cut_last(',').1 else "").join(", ")
 }
 
 test "an entry that can't be read breaks her run, and three more after it sign her off" {
@@ -54,7 +29,7 @@ test "an entry that can't be read breaks her run, and three more after it sign h
     "This browser couldn't read 1 entry. Reloading may help. While an entry can't be read, "
       + "it breaks any run of blind tries that it lies within, on every kind of river.",
   ]
-  lines = handed_in(tab)
+  lines = csv_lines(tab)
   expect lines.size == 4 and lines[2] == "3,,,,,,,,,,,,,unreadable"
   expect lines[3].ends_with(",3,finished")
 

@@ -1,16 +1,15 @@
 import test_tabs { BrowserTab, css, open_tab }
-import ../driving { resumed, text_of }
+import ../driving { resumed, stars, text_of }
 import ../rules/fixtures { crossing, even_crossing }
 import ../rules/gauging { Move }
 import ../rules/reach { Reach }
+import ../saves { records_key }
 
 with test_tabs
 
 fn finished(reach: Reach, number: Int, moves: [Move]) -> BrowserTab {
   resumed(reach, number, moves + [Move.finish])
 }
-
-fn stars(tab: BrowserTab) -> Int { tab.count(css("#verdict .earned")) }
 
 test "hurried counts whose errors cancel don't earn the third star" {
   tab = finished(:run, 4, even_crossing(140, 1050, 70, 10))
@@ -51,7 +50,7 @@ test "the scatter isn't blamed for a star that she would have missed anyway" {
 
 test "a saved gauging is judged by today's rules, and the stars that it once earned stay" {
   tab = finished(:run, 5, even_crossing(250, 970, 60, 40))
-  tab.store(:unsent, "stream-gauging.records", `{"stars":{"run":3}}`)
+  tab.store(:unsent, records_key, `{"stars":{"run":3}}`)
   tab.reload()
   expect stars(tab) == 1
   tab.click("Choose a river")
