@@ -1,5 +1,6 @@
 import test_tabs { BrowserTab, css, open_tab, role }
 import ./driving
+import ./tables { notebook_cells }
 
 with test_tabs
 
@@ -18,7 +19,7 @@ test "every stage fits a phone" {
   expect not tab.overflows_horizontally(css("html"))
   flow = tab.bounding_box(css("tbody tr:nth-child(2) b"))
   expect flow.x + flow.width < 340.0
-  heading = tab.bounding_box(css("thead tr > :nth-child(7)"))
+  heading = tab.bounding_box(css("thead tr > {tables.cell(:flow)}"))
   expect heading.x <= flow.x < heading.x + heading.width
   driving.finish(tab)
   expect not tab.overflows_horizontally(css("html"))
@@ -29,21 +30,19 @@ fn figure(text: Str) -> Int {
   text.replace("−", "-").replace(".", "").to_int() else panic("that isn't a figure")
 }
 
-fn column(tab: BrowserTab, number: Int) -> List<Text> {
-  tab.texts(css("tbody tr > :nth-child({number})"))
-}
-
 // Holds the notebook to the brief's rules, from nothing but what's printed in it.
 fn check_printed_notebook(tab: BrowserTab, permitted_percent: Int) {
-  stations = column(tab, 1)
-  (widths, depths) = (column(tab, 4).map(figure), column(tab, 5).map(figure))
-  (speeds, flows) = (column(tab, 6).map(figure), column(tab, 7).map(figure))
+  stations = notebook_cells(tab, [:station])
+  widths = notebook_cells(tab, [:width]).map(figure)
+  depths = notebook_cells(tab, [:depth]).map(figure)
+  speeds = notebook_cells(tab, [:speed]).map(figure)
+  flows = notebook_cells(tab, [:flow]).map(figure)
   total = figure(driving.text_of(tab, "#sum b").replace(" m³/s", ""))
   expect flows.sum() == total
 
   var reached = figure(stations[0])
   var over_share = List<Text>()
-  for i, span in column(tab, 3) {
+  for i, span in notebook_cells(tab, [:strip]) {
     expect span.split_text("–").list().map(figure) == [reached, reached + widths[i]]
     expect (widths[i] * depths[i] * speeds[i] - 10_000 * flows[i]).abs() <= 5000
     reached += widths[i]
@@ -51,11 +50,11 @@ fn check_printed_notebook(tab: BrowserTab, permitted_percent: Int) {
   }
 
   expect reached == figure(stations[stations.size - 1])
-  expect tab.texts(css("tr:has(.note .flagged) > :first-child")) == over_share
+  expect notebook_cells(tab, [:station], lines: :flagged) == over_share
   expect tab.count(css(".pennant")) == over_share.size
 
   // A share is a size, and the chart prints it as the notebook does, if its bar has the room.
-  for i, share in column(tab, 8) {
+  for i, share in notebook_cells(tab, [:share]) {
     expect not share.starts_with("−") and not share.starts_with("+")
     expect tab.texts(css(".bar[data-at='{figure(stations[i])}'] text")).all(label => label == share)
   }
@@ -78,7 +77,7 @@ test "the printed notebook keeps the rules at every step of the longest gauging"
     check_printed_notebook(tab, 12)
   }
 
-  expect column(tab, 1).size == 30 and tab.count(css(".note .upstream")) > 0
+  expect notebook_cells(tab, [:station]).size == 30 and tab.count(css(".note .upstream")) > 0
 }
 
 test "Thunder Flats flags a strip of 11%, which the other rivers permit" {
@@ -86,7 +85,7 @@ test "Thunder Flats flags a strip of 11%, which the other rivers permit" {
   driving.visit(tab, "Thunder Flats")
   tab.click("Stretch the tape")
   for at in [200, 300, 350, 400, 500, 600, 700] { driving.count_at(tab, at) }
-  expect driving.text_of(tab, "tr:has(.note .flagged) > :nth-child(8)").starts_with("11.")
+  expect notebook_cells(tab, [:share], lines: :flagged)[0].starts_with("11.")
   expect driving.text_of(tab, ".level-name") == "10%"
   check_printed_notebook(tab, 10)
 }
@@ -99,7 +98,7 @@ test "a count in an eddy reads as upstream, hangs below the chart's line, and is
   check_printed_notebook(tab, 12)
 
   driving.count_at(tab, 560)
-  flows = column(tab, 7)
+  flows = notebook_cells(tab, [:flow])
   subtracted = flows[1].strip_prefix("−") else panic("the eddy's flow isn't negative")
   expect driving.text_of(tab, "#sum").starts_with("{flows[2]} downstream − {subtracted} upstream")
 

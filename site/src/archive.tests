@@ -4,6 +4,7 @@ import ./driving { follow, in_logbook, text_of, three_stations }
 import ./rules/fixtures { plan_b }
 import ./rules/gauging { Move }
 import ./saves { filed_entry, visit_key }
+import ./tables { logbook_cells }
 
 with test_tabs
 
@@ -28,7 +29,7 @@ test "an entry has the date where she is" {
   expect filed_entry(tab, 1).map(entry => "{entry.date}") == date
 }
 
-fn rivers(tab: BrowserTab) -> List<Text> { in_logbook(tab, "tbody tr > :nth-child(3)") }
+fn rivers(tab: BrowserTab) -> List<Text> { logbook_cells(tab, :river) }
 
 fn finish_empty(tab: BrowserTab, number: Int) {
   driving.gauge(tab, "Heron Bend", number, [:stretch_tape])
@@ -60,8 +61,7 @@ test "tabs that take turns number their entries in one series" {
   tabs = [open_tab("/"), open_tab("/"), open_tab("/")]
   for i in 0..4 { finish_empty(tabs[i % 3], i + 1) }
   for tab in tabs {
-    expect in_logbook(tab, "tbody tr > :first-child")
-      == ["Entry 4", "Entry 3", "Entry 2", "Entry 1"]
+    expect logbook_cells(tab, :entry) == ["Entry 4", "Entry 3", "Entry 2", "Entry 1"]
   }
 }
 
@@ -82,8 +82,8 @@ test "a tab that hasn't heard of the finish neither enters the gauging again nor
   }
 
   tab.reload()
-  expect in_logbook(tab, "tbody tr > :nth-child(7)") == ["2.456"] and tab.count(css("#count")) == 0
-  expect in_logbook(tab, "tbody tr > :nth-child(8)") == ["2.462"]
+  expect logbook_cells(tab, :reported) == ["2.456"] and tab.count(css("#count")) == 0
+  expect logbook_cells(tab, :true_flow) == ["2.462"]
 }
 
 test "with storage full, the page says so, and a reload undoes the finish along with its entry" {
@@ -140,7 +140,7 @@ test "an entry that can't be read is owned up to, and the others keep their numb
   for number in 1..=3 { finish_empty(tab, number) }
   saves.tear_filed(tab, 1)
   tab.reload()
-  expect in_logbook(tab, "tbody tr > :first-child") == ["Entry 3", "Entry 2"]
+  expect logbook_cells(tab, :entry) == ["Entry 3", "Entry 2"]
   expect in_logbook(tab, ".alert")[0].starts_with("This browser couldn't read 1 entry.")
 }
 

@@ -4,20 +4,13 @@ import ./driving { count_at, delete_at, follow, stars, text_of, three_stations, 
 import ./rules/fixtures { crossing, even_crossing, plan_a }
 import ./rules/gauging { Move }
 import ./saves { visit_key }
+import ./tables { notebook_cells }
 
 with test_tabs
 
 const offer = "Delete this station"
 
-// The station, strip and flow on each line that isn't an edge's.
-fn lines(tab: BrowserTab) -> Text {
-  text_of(
-    tab,
-    "tbody tr:not(:first-child, :last-child) > :is(:nth-child(1), :nth-child(3), :nth-child(7))",
-  )
-}
-
-fn flagged(tab: BrowserTab) -> Text { text_of(tab, "tr:has(.note .flagged) > :first-child") }
+fn flagged(tab: BrowserTab) -> List<Text> { notebook_cells(tab, [:station], lines: :flagged) }
 
 fn figures(tab: BrowserTab) -> Text { text_of(tab, "#total, #counts-left, #time-left") }
 
@@ -38,8 +31,9 @@ test "a station with a count is deleted once she's sure, and can be counted afre
   for is_reloaded in [false, true] {
     if is_reloaded { tab.reload() }
     for either in [tab, second] {
-      expect lines(either) == "3.00 | 2.00–6.00 | 1.224 | 9.00 | 6.00–9.40 | 0.425"
-      expect flagged(either) == "3.00 | 9.00"
+      expect notebook_cells(either, [:station, :strip, :flow], lines: :between_edges)
+        == ["3.00", "2.00–6.00", "1.224", "9.00", "6.00–9.40", "0.425"]
+      expect flagged(either) == ["3.00", "9.00"]
       expect text_of(either, "#gaps b") == "1.00–3.00 m | 3.00–9.00 m"
       expect figures(either) == "1.649 m³/s | 11 | 13:50"
     }
@@ -68,7 +62,7 @@ test "a count at the wrong height is gone from the debrief and the entry, but it
   tab.click("0.6")
   follow(tab, even_crossing(600, 960, 60, 40)[1..])
   wait(3s)
-  expect text_of(tab, "tbody tr:nth-child(8) > :nth-child(-n+2)") == "6.00 | 80 in 40 s at 0.6"
+  expect notebook_cells(tab, [:station, :turns], lines: :line(8)) == ["6.00", "80 in 40 s at 0.6"]
   expect tab.is_visible(offer)
 
   follow(tab, [:finish])
@@ -91,11 +85,11 @@ test "deleting the station in an eddy takes away what it subtracted, and a neigh
   tab.click("Stretch the tape")
   for at in [220, 400, 520] { count_at(tab, at) }
   expect text_of(tab, "#sum") == "2.551 downstream − 0.373 upstream = 2.178 m³/s"
-  expect flagged(tab) == "2.20 | 4.00 | 5.20"
+  expect flagged(tab) == ["2.20", "4.00", "5.20"]
 
   delete_at(tab, 400)
   expect text_of(tab, "#sum") == "3.308 downstream − 0.000 upstream = 3.308 m³/s"
-  expect text_of(tab, "tbody tr:nth-child(2) > :nth-child(8)") == "11.8%" and flagged(tab) == "5.20"
+  expect notebook_cells(tab, [:share], lines: :line(2)) == ["11.8%"] and flagged(tab) == ["5.20"]
   expect figures(tab) == "3.308 m³/s | 25 | 30:08"
 }
 
@@ -230,7 +224,7 @@ test "a yes still deletes the station that she was asked about, if another tab h
   count_at(second, 700)
   first.click("Delete it")
   for tab in [first, second] {
-    expect text_of(tab, "tbody tr > :first-child") == "1.00 | 3.00 | 5.00 | 7.00 | 9.80"
+    expect notebook_cells(tab, [:station]) == ["1.00", "3.00", "5.00", "7.00", "9.80"]
   }
 }
 

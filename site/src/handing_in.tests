@@ -14,7 +14,8 @@ test "only the entry that earned each sign-off is marked with it" {
     (:run, 1, 3), (:run, 2, 3), (:bend, 1, 3), (:run, 3, 3), (:run, 4, 3), (:bend, 1, none),
     (:bend, 2, 3), (:bend, 3, 2),
   ])
-  results = csv.rows(logbook_csv(logbook), ',').map(row => row[13])
+  column = header.find("result") else panic("there's no such column")
+  results = csv.rows(logbook_csv(logbook), ',').map(row => row[column])
   expect results.join(",")
     == "result,finished,finished,finished,signed off,finished,abandoned,finished,signed off"
 }

@@ -4,6 +4,7 @@ import ./driving { count_at, delete_at, text_of, visit }
 import ./rules/fixtures { crossing }
 import ./rules/gauging { Move }
 import ./rules/meter { Height }
+import ./tables { notebook_cells }
 
 with test_tabs
 
@@ -13,6 +14,8 @@ const reminder =
 const lesson = "0.6 stayed in at double weight. Over weed, 0.2 and 0.8 alone do better."
 
 fn is_reminded(tab: BrowserTab) -> Bool { tab.has_text(css("[aria-label='Field kit']"), reminder) }
+
+fn speeds(tab: BrowserTab) -> List<Text> { notebook_cells(tab, [:speed], lines: :between_edges) }
 
 fn height_lesson(tab: BrowserTab) -> Text {
   tab.click(css("[role=tab] span", text: "Meter height"))
@@ -31,16 +34,15 @@ test "the controls say that a count at 0.6 stays in, until she deletes the stati
   set_time_limit(120s)
   tab = driving.resumed(:weeds, 3, [:stretch_tape])
   tab.set_frame_rate(10)
-  speed = "tbody tr:nth-child(2) > :nth-child(6)"
   count_at(tab, 410)
-  expect text_of(tab, speed) == "0.323" and not is_reminded(tab)
+  expect speeds(tab) == ["0.323"] and not is_reminded(tab)
   for height in ["0.2", "0.8"] {
     tab.click(height)
     expect is_reminded(tab)
     count_at(tab, 410)
   }
 
-  expect text_of(tab, speed) == "0.390" and is_reminded(tab)
+  expect speeds(tab) == ["0.390"] and is_reminded(tab)
 
   delete_at(tab, 410)
   for height in ["0.2", "0.8"] {
@@ -48,7 +50,7 @@ test "the controls say that a count at 0.6 stays in, until she deletes the stati
     count_at(tab, 410)
   }
 
-  expect text_of(tab, speed) == "0.454" and not is_reminded(tab)
+  expect speeds(tab) == ["0.454"] and not is_reminded(tab)
 }
 
 // A crossing of Crowfoot Ford No. 3, with these heights where there's weed.

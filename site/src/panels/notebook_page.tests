@@ -2,29 +2,29 @@ import test_tabs { BrowserTab, css }
 import ../driving { count_at, text_of, three_stations, wading }
 import ../rules/fixtures { crossing, even_crossing }
 import ../rules/meter { Height }
+import ../tables { notebook_cells }
 
 with test_tabs
 
-fn cells(tab: BrowserTab, column_number: Int) -> Text {
-  text_of(tab, "tbody tr > :nth-child({column_number})")
-}
-
 test "each line multiplies out, and the lines add up to the total" {
   tab = three_stations()
-  expect cells(tab, 1) == "1.00 | 3.00 | 5.00 | 9.00 | 9.80"
-  expect cells(tab, 2).starts_with("water's edge | 68 in 40 s at 0.6 | 88 in 40 s at 0.6 | 49 in")
-  expect cells(tab, 3) == "1.00–2.00 | 2.00–4.00 | 4.00–7.00 | 7.00–9.40 | 9.40–9.80"
-  expect cells(tab, 4) == "1.00 | 2.00 | 3.00 | 2.40 | 0.40"
-  expect cells(tab, 5) == "0.00 | 0.60 | 0.78 | 0.34 | 0.00"
-  expect cells(tab, 6) == "0.000 | 0.510 | 0.660 | 0.368 | 0.000"
-  expect cells(tab, 7) == "0.000 | 0.612 | 1.544 | 0.300 | 0.000"
-  expect cells(tab, 8) == "0.0% | 25.0% | 62.9% | 12.3% | 0.0%"
+  expect notebook_cells(tab, [:station]) == ["1.00", "3.00", "5.00", "9.00", "9.80"]
+  expect notebook_cells(tab, [:turns]) == [
+    "water's edge", "68 in 40 s at 0.6", "88 in 40 s at 0.6", "49 in 40 s at 0.6", "water's edge",
+  ]
+  expect notebook_cells(tab, [:strip])
+    == ["1.00–2.00", "2.00–4.00", "4.00–7.00", "7.00–9.40", "9.40–9.80"]
+  expect notebook_cells(tab, [:width]) == ["1.00", "2.00", "3.00", "2.40", "0.40"]
+  expect notebook_cells(tab, [:depth]) == ["0.00", "0.60", "0.78", "0.34", "0.00"]
+  expect notebook_cells(tab, [:speed]) == ["0.000", "0.510", "0.660", "0.368", "0.000"]
+  expect notebook_cells(tab, [:flow]) == ["0.000", "0.612", "1.544", "0.300", "0.000"]
+  expect notebook_cells(tab, [:share]) == ["0.0%", "25.0%", "62.9%", "12.3%", "0.0%"]
   expect text_of(tab, "#sum") == "2.456 downstream − 0.000 upstream = 2.456 m³/s"
 }
 
 test "a strip over its share is flagged, and its link leads to a station that relieves it" {
   tab = three_stations()
-  expect text_of(tab, "tr:has(.flagged) > :first-child") == "3.00 | 5.00"
+  expect text_of(tab, "tr:has(.flagged) > {tables.cell(:station)}") == "3.00 | 5.00"
   tab.click(css("tbody button", text: "Try 7.00 m"))
   expect text_of(tab, "#rod-at") == "7.00 m" and tab.is_focused(css("#count"))
 }
@@ -36,14 +36,14 @@ test "two heights are averaged" {
   tab.click("0.8")
   count_at(tab, 500)
   expect tab.is_visible("106 in 40 s at 0.2, 80 in 40 s at 0.8")
-  expect cells(tab, 6) == "0.000 | 0.698 | 0.000"
+  expect notebook_cells(tab, [:speed]) == ["0.000", "0.698", "0.000"]
 }
 
 test "a sounding by itself is noted, but makes no strip" {
   tab = wading()
   tab.type("Place on the tape", "700")
   tab.click("Sound the depth")
-  expect cells(tab, 3) == "1.00–5.40 | 5.40–9.80"
+  expect notebook_cells(tab, [:strip]) == ["1.00–5.40", "5.40–9.80"]
   expect text_of(tab, "#uncounted").ends_with(": 0.49 m deep at 7.00 m.")
 }
 
