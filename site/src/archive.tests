@@ -148,7 +148,7 @@ test "a gauging that was finished before the logbook is entered once, on the day
   set_time_limit(120s)
   tab = open_tab("/")
   area = each(TabStorageArea.unsent, TabStorageArea.local)
-  found = driving.saved_visit(:run, 5, plan_b() + [Move.finish])
+  found = saves.text_before_logbook(:run, 5, plan_b() + [Move.finish])
   tab.store(area, visit_key, found, is_heard: false)
   tab.reload()
   entered: List<Text> = [
@@ -166,7 +166,7 @@ test "a gauging that was finished before the logbook is entered once, on the day
 }
 
 test "a gauging that was begun before the logbook makes no entry until it ends" {
-  tab = driving.resumed(:run, 5, plan_b())
+  tab = driving.resumed_from_before_logbook(:run, 5, plan_b())
   expect rivers(tab).is_empty()
   follow(tab, [:finish])
   expect rivers(tab) == ["Alder Run No. 5"]

@@ -254,8 +254,8 @@ test "a yes changes nothing once another tab has finished" {
 test "a tab that hasn't heard of a count doesn't delete it unasked" {
   tab = wading()
   follow(tab, [:sound(500)])
-  counted = driving.saved_visit(:run, 1, crossing([500], [:middle], 40))
-  tab.store(:unsent, visit_key, counted, is_heard: false)
+  counted = saves.visit_after(tab, :run, 1, crossing([500], [:middle], 40))
+  saves.plant(tab, counted, is_heard: false)
   tab.click(offer)
   tab.reload()
   expect figures(tab) == "2.420 m³/s | 13 | 16:30"
@@ -302,7 +302,9 @@ test "the most deletions that a gauging has time for are saved, and go in its en
   // The wade takes 11 s and each sounding 15 s, of the 42 minutes that she has.
   again = List.filled(166, `,{"delete":300},{"sound":300}`).join("")
   tab = open_tab("/")
-  text = `{"reach":"boulders","number":77,"moves":["stretch_tape",{"sound":300}` + again + "]}"
+  text = `{"reach":"boulders","number":77,"moves":["stretch_tape",{"sound":300}`
+    + again
+    + `],"latest":[]}`
   tab.store(:unsent, visit_key, text)
   tab.reload()
   expect tab.count(css(".sounding")) == 1 and tab.has_text(css("#guidance"), "too high to wade")

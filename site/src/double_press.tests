@@ -3,7 +3,7 @@ import test_tabs { BrowserTab, css, open_tab, role, wait }
 import ./driving { count_at, phone, text_of, three_stations }
 import ./rules/fixtures { crossing }
 import ./rules/gauging { Move, Phase }
-import ./saves { visit_key }
+import ./saves
 
 with test_tabs
 
@@ -93,7 +93,7 @@ fn open_part(tab: BrowserTab, part: Part) {
     :finished => counts + [Move.finish]
   }
 
-  tab.store(:unsent, visit_key, driving.saved_visit(:run, 1, moves), is_heard: false)
+  saves.plant(tab, saves.visit_after(tab, :run, 1, moves), is_heard: false)
   tab.reload()
   for label in part.way.split('/') {
     if not label.is_empty() { tab.click(label) }

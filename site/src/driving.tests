@@ -1,11 +1,11 @@
 // Helpers for the page's tests. The page opens on Alder Run No. 1.
-import json { Json }
 import test_tabs { BrowserTab, TestFile, css, open_blank_tab, open_tab, role, wait }
+import ./rules/channels { RiverNumber }
 import ./rules/entry { Entry }
 import ./rules/gauging { Move }
 import ./rules/reach { Reach }
 import ./rules/visit { Visit }
-import ./saves { visit_key }
+import ./saves
 
 pub fn wading() -> BrowserTab {
   tab = open_tab("/")
@@ -14,18 +14,18 @@ pub fn wading() -> BrowserTab {
   tab
 }
 
-data SavedVisit { reach: Reach, number: Int, moves: List<Move> }
-SavedVisit is Json
-
-// A visit as the release before the logbook saved it.
-pub fn saved_visit(reach: Reach, number: Int, moves: [Move]) -> Text {
-  json.encode(SavedVisit { reach, number, moves })
+// Opens the page as if she had already made these moves on it.
+pub fn resumed(reach: Reach, number: RiverNumber, moves: [Move]) -> BrowserTab {
+  tab = open_tab("/")
+  saves.plant(tab, saves.visit_after(tab, reach, number, moves))
+  tab.reload()
+  tab
 }
 
-// Opens the page as if she had made these moves on an earlier day.
-pub fn resumed(reach: Reach, number: Int, moves: [Move]) -> BrowserTab {
+// Opens the page as if she had made these moves on a release from before the logbook.
+pub fn resumed_from_before_logbook(reach: Reach, number: Int, moves: [Move]) -> BrowserTab {
   tab = open_tab("/")
-  tab.store(:unsent, visit_key, saved_visit(reach, number, moves))
+  tab.store(:unsent, saves.visit_key, saves.text_before_logbook(reach, number, moves))
   tab.reload()
   tab
 }
@@ -136,7 +136,7 @@ pub fn csv_lines(tab: BrowserTab) -> List<Text> {
 // Opens the page with these entries in the logbook, which it then files.
 pub fn with_entries(entries: [Entry]) -> BrowserTab {
   tab = open_tab("/")
-  tab.store(:unsent, visit_key, json.encode(Visit { latest: entries }))
+  saves.plant(tab, Visit { latest: entries })
   tab.reload()
   tab
 }

@@ -13,6 +13,15 @@ test "a reload keeps the notebook, the clock and her place" {
   expect text_of(tab, "#total") == "2.456 m³/s" and text_of(tab, ".limits dd") == "11 | 13:50 | 0.0"
 }
 
+test "a resumed gauging is saved just as the page itself saves it, finished or not" {
+  set_time_limit(120s)
+  plan = crossing([500], [:middle], 40) + if each(false, true) { [Move.finish] } else { [] }
+  by_hand = open_tab("/", browser: "another")
+  driving.follow(by_hand, plan)
+  planted = saves.visit_after(open_tab("/"), :run, 1, plan)
+  expect by_hand.stored(:unsent, saves.visit_key) == json.encode(planted)
+}
+
 // A browser that's killed may not have written its `:local` area to disk yet.
 fn kill_and_reopen(tab: BrowserTab) {
   for key in tab.stored_keys(:local) { tab.store(:local, key, none, is_heard: false) }
@@ -91,7 +100,7 @@ test "a tab that hasn't heard that the counts are gone shows no reading" {
   tab.click("Sound the depth")
   tab.click("0.2")
   spent = Visit { moves: crossing(List.filled(14, 500), [:middle], 10) }
-  tab.store(:unsent, saves.visit_key, json.encode(spent), is_heard: false)
+  saves.plant(tab, spent, is_heard: false)
   tab.click(css("#count"))
   expect tab.count(css("#reading")) == 0 and text_of(tab, "#counts-left") == "0"
 }
@@ -155,7 +164,7 @@ test "gauging it again brings back the same river, with an empty notebook" {
 
 // Only the moves are saved, so a change to the rivers would change the readings in people's
 // notebooks. These figures were recorded from the page, to show when that happens.
-test "a visit that's already saved reads as it did on the day" {
+test "a visit that was saved before the logbook reads as it did on the day" {
   set_time_limit(120s)
   (kind, figures) = each(
     ("run", "2.138 | 2.879 | −25.7%"),
@@ -172,7 +181,7 @@ test "a visit that's already saved reads as it did on the day" {
   expect text_of(tab, "#verdict dd") == figures
 }
 
-test "a notebook and stars that an earlier release saved are carried on from" {
+test "a notebook and stars that an earlier release saved in the local area are carried on from" {
   set_time_limit(120s)
   tab = open_tab("/")
   begun = Visit { reach: :bend, number: 7, moves: crossing([500], [:middle], 40) }

@@ -6,8 +6,18 @@ import ./driving { in_logbook }
 pub type NotebookColumn = station | turns | strip | width | depth | speed | flow | share | note
 
 pub type LogbookColumn =
-  | entry | date | river | kind_of_try | counts | worked | reported | true_flow | error | scatter
-  | cause | stars
+  | entry
+  | date
+  | river
+  | kind_of_try
+  | counts
+  | worked
+  | reported
+  | true_flow
+  | error
+  | scatter
+  | cause
+  | stars
 
 // The notebook's first line is the near edge's, which is line 1.
 pub type Lines = all | between_edges | flagged | line(number: Int)
@@ -16,7 +26,11 @@ pub type Lines = all | between_edges | flagged | line(number: Int)
 pub fn cell(column: NotebookColumn) -> Text { ":nth-child({Int(column) + 1})" }
 
 // The cells come a line at a time, and from left to right.
-pub fn notebook_cells(tab: BrowserTab, columns: [NotebookColumn], lines: Lines = :all) -> List<Text> {
+pub fn notebook_cells(
+  tab: BrowserTab,
+  columns: [NotebookColumn],
+  lines: Lines = :all,
+) -> List<Text> {
   rows: Text = match lines {
     :all => "tr"
     :between_edges => "tr:not(:first-child, :last-child)"

@@ -117,7 +117,7 @@ test "looking back in the middle of a gauging costs nothing" {
 
 test "a browser from before the logbook keeps its best stars, and its gauging becomes entry 1" {
   set_time_limit(5m)
-  tab = driving.resumed(:run, 5, plan_b() + [Move.finish])
+  tab = driving.resumed_from_before_logbook(:run, 5, plan_b() + [Move.finish])
   tab.store(:unsent, records_key, `{"stars":{"run":3,"bend":2}}`)
   tab.reload()
   tab.click("Choose a river")

@@ -48,8 +48,12 @@ test "the scatter isn't blamed for a star that she would have missed anyway" {
     .ends_with("limit of 5%. That's too much for a third star.")
 }
 
-test "a saved gauging is judged by today's rules, and the stars that it once earned stay" {
-  tab = finished(:run, 5, even_crossing(250, 970, 60, 40))
+test "a gauging from before the logbook is judged by today's rules, and its old stars stay" {
+  tab = driving.resumed_from_before_logbook(
+    :run,
+    5,
+    even_crossing(250, 970, 60, 40) + [Move.finish],
+  )
   tab.store(:unsent, records_key, `{"stars":{"run":3}}`)
   tab.reload()
   expect stars(tab) == 1
