@@ -21,7 +21,7 @@ test "every stage fits a phone" {
   expect flow.x + flow.width < 340.0
   heading = tab.bounding_box(css("thead tr > {tables.cell(:flow)}"))
   expect heading.x <= flow.x < heading.x + heading.width
-  driving.finish(tab)
+  driving.finish_anyway(tab)
   expect not tab.overflows_horizontally(css("html"))
 }
 
@@ -106,7 +106,7 @@ test "a count in an eddy reads as upstream, hangs below the chart's line, and is
   chute = driving.box_of(tab, ".bar[data-at='560'] rect")
   expect eddy[1] == chute[1] + chute[3]
 
-  driving.finish(tab)
+  driving.finish_anyway(tab)
   tab.click(css("[role=tab] span", text: "Eddies"))
   expect tab.has_text(css("#lesson"), "Your notebook subtracted {subtracted}.")
 }

@@ -10,7 +10,7 @@ with test_tabs
 
 test "a finished gauging and an abandoned one are each filed under their numbers" {
   tab = three_stations()
-  driving.finish(tab)
+  driving.finish_anyway(tab)
   tab.click("Gauge it again")
   tab.click("Stretch the tape")
   tab.click("Sound the depth")
@@ -25,7 +25,7 @@ test "an entry has the date where she is" {
   tab.set_time_zone(zone)
   tab.visit("/")
   tab.click("Stretch the tape")
-  driving.finish(tab)
+  driving.finish_anyway(tab)
   expect filed_entry(tab, 1).map(entry => "{entry.date}") == date
 }
 
@@ -39,7 +39,7 @@ test "an entry is there once after a reload, in a second tab, and after going on
   set_time_limit(120s)
   first = three_stations()
   second = open_tab("/")
-  driving.finish(first)
+  driving.finish_anyway(first)
   first.reload()
   for tab in [first, second, open_tab("/")] { expect rivers(tab) == ["Alder Run No. 1"] }
 
@@ -69,14 +69,14 @@ test "a tab that hasn't heard of the finish neither enters the gauging again nor
   set_time_limit(120s)
   other = three_stations()
   begun = other.stored(:unsent, visit_key)
-  driving.finish(other)
+  driving.finish_anyway(other)
   finished = other.stored(:unsent, visit_key)
 
   tab = open_tab("/", browser: "behind")
   tab.store(:unsent, visit_key, begun)
   tab.store(:unsent, visit_key, finished, is_heard: false)
   match each("finish", "leave", "count") {
-    "finish" => driving.finish(tab)
+    "finish" => driving.finish_anyway(tab)
     "leave" => driving.visit(tab, "Heron Bend")
     else => tab.click(css("#count"))
   }
@@ -94,14 +94,14 @@ test "with storage full, the page says so, and a reload undoes the finish along 
   tab.click("Stretch the tape")
   expect not tab.screen().contains("couldn't be saved")
   tab.set_storage_full(true)
-  driving.finish(tab)
+  driving.finish_anyway(tab)
   expect tab.screen().contains("couldn't be saved")
   expect rivers(tab) == ["Alder Run No. 1", "Heron Bend No. 1"]
 
   tab.set_storage_full(false)
   tab.reload()
   expect rivers(tab) == ["Heron Bend No. 1"]
-  driving.finish(tab)
+  driving.finish_anyway(tab)
   expect rivers(tab) == ["Alder Run No. 1", "Heron Bend No. 1"]
 }
 
@@ -168,7 +168,7 @@ test "a gauging that was finished before the logbook is entered once, on the day
 test "a gauging that was begun before the logbook makes no entry until it ends" {
   tab = driving.resumed_from_before_logbook(:run, 5, plan_b())
   expect rivers(tab).is_empty()
-  follow(tab, [:finish])
+  driving.finish(tab)
   expect rivers(tab) == ["Alder Run No. 5"]
 }
 
@@ -181,7 +181,7 @@ test "with 500 entries, none is dropped, and a count saves no more than the newe
   saved = tab.stored(:unsent, visit_key) else panic("nothing was saved")
   expect saved.size < 2 * json.encode(sample).size
 
-  follow(tab, [:finish])
+  driving.finish(tab)
   tab.reload()
   numbers = driving.csv_lines(tab).map(line => line.cut(',').0.to_int() else 0)
   expect numbers == List.filled_by(501, i => i + 1)

@@ -56,16 +56,15 @@ test "a count at the wrong height is gone from the debrief and the entry, but it
   tab = open_tab("/")
   visit(tab, "Alder Run", number: 5)
   follow(tab, even_crossing(240, 540, 60, 40))
-  tab.click("0.2")
-  count_at(tab, 600)
+  follow(tab, [:sound(600), :count(600, :upper, 40)])
+  wait(3s)
   delete_at(tab, 600)
-  tab.click("0.6")
   follow(tab, even_crossing(600, 960, 60, 40)[1..])
   wait(3s)
   expect notebook_cells(tab, [:station, :turns], lines: :line(8)) == ["6.00", "80 in 40 s at 0.6"]
   expect tab.is_visible(offer)
 
-  follow(tab, [:finish])
+  driving.finish(tab)
   expect text_of(tab, "#verdict dd") == "2.782 | 2.792 | −0.4%"
   expect text_of(tab, "#scatter b") == "Scatter 2.1%" and stars(tab) == 3
   expect not tab.screen().contains("Delete")
@@ -246,7 +245,7 @@ test "a yes changes nothing once another tab has finished" {
   first = three_stations()
   first.click(offer)
   second = open_tab("/")
-  driving.finish(second)
+  driving.finish_anyway(second)
   first.click("Delete it")
   for tab in [first, second] { expect text_of(tab, "#sum b") == "2.456 m³/s" }
 }

@@ -3,6 +3,7 @@ import test_tabs { BrowserTab, TestFile, css, open_blank_tab, open_tab, role, wa
 import ./rules/channels { RiverNumber }
 import ./rules/entry { Entry }
 import ./rules/gauging { Move }
+import ./rules/meter { Height }
 import ./rules/reach { Reach }
 import ./rules/visit { Visit }
 import ./saves
@@ -66,7 +67,14 @@ pub fn box_of(tab: BrowserTab, selector: Str) -> List<F64> {
   ["x", "y", "width", "height"].map(attribute => number_in(tab, selector, attribute).round())
 }
 
+// Says yes, if she's asked.
 pub fn finish(tab: BrowserTab) {
+  tab.click("Finish, and see the river")
+  if tab.is_visible("Finish anyway") { tab.click("Finish anyway") }
+}
+
+// Says yes, and fails unless she's asked.
+pub fn finish_anyway(tab: BrowserTab) {
   tab.click("Finish, and see the river")
   tab.click("Finish anyway")
 }
@@ -79,7 +87,13 @@ pub fn visit(tab: BrowserTab, title: Str, number: Int = 1) {
   tab.click("Go there")
 }
 
-// Makes a plan's moves with the controls, at 0.6, and doesn't stay to watch the counts.
+table key_for(height: Height) -> Str {
+  :upper  => "2"
+  :middle => "6"
+  :lower  => "8"
+}
+
+// Makes a plan's moves with the controls, and doesn't stay to watch the counts.
 pub fn follow(tab: BrowserTab, plan: [Move]) {
   for move in plan {
     match move {
@@ -88,7 +102,9 @@ pub fn follow(tab: BrowserTab, plan: [Move]) {
         tab.type("Place on the tape", "{at}")
         tab.press("s")
       }
-      :count(_, _, seconds) => {
+      :count(at, height, seconds) => {
+        tab.type("Place on the tape", "{at}")
+        tab.press(key_for(height))
         if not tab.is_visible(css("[aria-pressed=true]", text: "{seconds}")) {
           tab.click("{seconds}")
         }
@@ -96,10 +112,7 @@ pub fn follow(tab: BrowserTab, plan: [Move]) {
         tab.press("c")
       }
       :delete(at) => delete_at(tab, at)
-      :finish => {
-        tab.click("Finish, and see the river")
-        if tab.is_visible("Finish anyway") { tab.click("Finish anyway") }
-      }
+      :finish => finish(tab)
     }
   }
 }

@@ -13,9 +13,11 @@ test "a reload keeps the notebook, the clock and her place" {
   expect text_of(tab, "#total") == "2.456 m³/s" and text_of(tab, ".limits dd") == "11 | 13:50 | 0.0"
 }
 
-test "a resumed gauging is saved just as the page itself saves it, finished or not" {
+test "following a plan saves just what resuming it does, finished or not" {
   set_time_limit(120s)
-  plan = crossing([500], [:middle], 40) + if each(false, true) { [Move.finish] } else { [] }
+  counts =
+    crossing([500, 700], [:middle], 40) + [Move.count(500, :upper, 10), :count(500, :lower, 60)]
+  plan = counts + if each(false, true) { [Move.finish] } else { [] }
   by_hand = open_tab("/", browser: "another")
   driving.follow(by_hand, plan)
   planted = saves.visit_after(open_tab("/"), :run, 1, plan)
@@ -33,7 +35,7 @@ test "a browser that's killed loses neither her notebook nor her stars" {
   kill_and_reopen(tab)
   expect text_of(tab, "#total") == "2.456 m³/s" and text_of(tab, "#counts-left") == "11"
 
-  driving.finish(tab)
+  driving.finish_anyway(tab)
   kill_and_reopen(tab)
   tab.click("Choose a river")
   expect tab.count(css(".reach:first-child .earned")) == 1
@@ -45,7 +47,7 @@ test "all that the page saves goes to the one area that outlasts a crash" {
     tab.click(control)
   }
 
-  driving.finish(tab)
+  driving.finish_anyway(tab)
   tab.click("On to Heron Bend")
   areas: List<TabStorageArea> = [:local, :session, :device, :tab, :unsent]
   expect areas.filter(area => not tab.stored_keys(area).is_empty()) == [TabStorageArea.unsent]
@@ -125,10 +127,10 @@ test "a count that's under way doesn't follow her to the next river" {
 test "a worse try at the same river leaves her best stars standing" {
   set_time_limit(120s)
   tab = three_stations()
-  driving.finish(tab)
+  driving.finish_anyway(tab)
   tab.click("Gauge it again")
   tab.click("Stretch the tape")
-  driving.finish(tab)
+  driving.finish_anyway(tab)
   expect text_of(tab, "#verdict dd") == "0.000 | 2.462 | −100.0%"
 
   tab.click("On to Heron Bend")
@@ -192,7 +194,7 @@ test "a notebook and stars that an earlier release saved in the local area are c
   tab.reload()
   expect text_of(tab, ".site") == "Heron Bend · No. 7" and text_of(tab, "#counts-left") == "20"
 
-  driving.finish(tab)
+  driving.finish_anyway(tab)
   kill_and_reopen(tab)
   tab.click("Choose a river")
   expect tab.count(css(".reach:first-child .earned")) == 2

@@ -93,6 +93,6 @@ test "whichever heights she counts at, she's told just when 0.6 is mixed with an
     expect tab.bounding_boxes(controls) == places
   }
 
-  driving.finish(tab)
+  driving.finish_anyway(tab)
   expect height_lesson(tab).contains(lesson) == (counted.has(:middle) and counted.size > 1)
 }

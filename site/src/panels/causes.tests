@@ -1,5 +1,5 @@
 import test_tabs { css, role }
-import ../driving { finish, text_of, three_stations, visit, wading }
+import ../driving { finish_anyway, text_of, three_stations, visit, wading }
 import ../rules/channels { generate }
 import ../rules/fixtures { crossing }
 import ../rules/gauging { Move }
@@ -13,7 +13,7 @@ with test_tabs
 
 test "a lucky total earns its star, but the flags still count against it" {
   tab = three_stations()
-  finish(tab)
+  finish_anyway(tab)
   expect text_of(tab, "#verdict dd") == "2.456 | 2.462 | −0.2%"
   expect tab.count(css(".met")) == 1 and tab.is_visible(role(:img, "1 of 3 stars"))
   expect text_of(tab, ".met").ends_with("Within 5% of the true flow")
@@ -22,7 +22,7 @@ test "a lucky total earns its star, but the flags still count against it" {
 
 test "the debrief opens on the largest cause, and each tab charts its own" {
   tab = three_stations()
-  finish(tab)
+  finish_anyway(tab)
   expect tab.is_visible("Short counts: the error in each strip")
   expect text_of(tab, ".bar text") == "+0.2% | −1.9% | 0.0%"
   expect text_of(tab, "#lesson").ends_with("from 4.00 to 7.00 m, was 0.047 m³/s too low.")
@@ -38,14 +38,14 @@ test "the debrief opens on the largest cause, and each tab charts its own" {
 
 test "an empty notebook misses the whole river" {
   tab = wading()
-  finish(tab)
+  finish_anyway(tab)
   expect text_of(tab, "#verdict dd") == "0.000 | 2.462 | −100.0%"
   expect tab.is_visible(role(:img, "0 of 3 stars"))
 }
 
 test "a cause's bar goes right for too much, and left for too little" {
   tab = three_stations()
-  finish(tab)
+  finish_anyway(tab)
   track = tab.bounding_boxes(css(".track"))[0]
   middle = track.x + track.width / 2.0
   spacing = tab.bounding_box(css("[role=tab]:nth-child(1) i"))
@@ -58,7 +58,7 @@ test "the debrief says how much water a missed eddy carried upstream" {
   tab = wading()
   visit(tab, "Heron Bend")
   tab.click("Stretch the tape")
-  finish(tab)
+  finish_anyway(tab)
   tab.click(css("[role=tab] span", text: "Eddies"))
 
   river = generate(:bend, 1)

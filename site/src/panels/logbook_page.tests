@@ -18,7 +18,7 @@ test "the logbook opens before there's an entry, and says how to make one" {
 test "entries are listed newest first, and only a finished one has the true river's figures" {
   set_time_limit(120s)
   tab = driving.resumed(:run, 5, plan_b())
-  follow(tab, [:finish])
+  driving.finish(tab)
   visit(tab, "Giant's Marbles", number: 77)
   follow(tab, crossing([400], [:middle], 40))
   visit(tab, "Giant's Marbles", number: 77)

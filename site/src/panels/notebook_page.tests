@@ -75,7 +75,7 @@ test "at 390 px, every note and the gap can be read whole, before and after fini
   tab.resize(390, 800)
   expect text_of(tab, ".note .upstream") == "Upstream | Upstream | Upstream"
   check_nothing_is_cut_off(tab)
-  driving.finish(tab)
+  driving.finish_anyway(tab)
   expect text_of(tab, "#gaps b") == "8.20–10.30 m"
   check_nothing_is_cut_off(tab)
 }
@@ -89,7 +89,7 @@ test "no note or gap is cut off on any phone, however long the figures beside it
   tab = driving.resumed(:boulders, 77, moves)
   expect tab.is_visible(css(".note:has(.upstream):has(.flagged):has(button)"))
   for is_finished in [false, true] {
-    if is_finished { driving.finish(tab) }
+    if is_finished { driving.finish_anyway(tab) }
     for width in [320, 360, 385, 390, 430, 640] {
       tab.resize(width, 800)
       check_nothing_is_cut_off(tab)

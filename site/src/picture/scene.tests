@@ -82,7 +82,7 @@ test "a count is marked at its height, in the color of its speed" {
 
 test "the uncovered band for 0.6 m/s reaches down as far as the water runs that fast" {
   tab = wading()
-  driving.finish(tab)
+  driving.finish_anyway(tab)
 
   // At 5 m, that's 62 cm.
   band = tab.attribute(css(".currents [fill='#75c192']"), "d") else ""
