@@ -1,7 +1,7 @@
 import json
 import test_tabs { BrowserTab, TabStorageArea, css, open_blank_tab, open_tab, wait }
 import ./driving { follow, in_logbook, text_of, three_stations }
-import ./rules/fixtures { plan_b }
+import ./rules/fixtures { alder_5_plan }
 import ./rules/gauging { Move }
 import ./saves { filed_entry, visit_key }
 import ./tables { logbook_cells }
@@ -148,7 +148,7 @@ test "a gauging that was finished before the logbook is entered once, on the day
   set_time_limit(120s)
   tab = open_tab("/")
   area = each(TabStorageArea.unsent, TabStorageArea.local)
-  found = saves.text_before_logbook(:run, 5, plan_b() + [Move.finish])
+  found = saves.text_before_logbook(:run, 5, alder_5_plan() + [Move.finish])
   tab.store(area, visit_key, found, is_heard: false)
   tab.reload()
   entered: List<Text> = [
@@ -166,7 +166,7 @@ test "a gauging that was finished before the logbook is entered once, on the day
 }
 
 test "a gauging that was begun before the logbook makes no entry until it ends" {
-  tab = driving.resumed_from_before_logbook(:run, 5, plan_b())
+  tab = driving.resumed_from_before_logbook(:run, 5, alder_5_plan())
   expect rivers(tab).is_empty()
   driving.finish(tab)
   expect rivers(tab) == ["Alder Run No. 5"]
@@ -174,7 +174,7 @@ test "a gauging that was begun before the logbook makes no entry until it ends" 
 
 test "with 500 entries, none is dropped, and a count saves no more than the newest of them" {
   set_time_limit(5m)
-  sample = Entry(1, fixtures.today, :run, 5, plan_b() + [Move.finish])
+  sample = Entry(1, fixtures.today, :run, 5, alder_5_plan() + [Move.finish])
   tab = driving.with_entries(List.filled_by(500, i => Entry { ..sample, number: i + 1 }))
   driving.visit(tab, "Heron Bend")
   follow(tab, fixtures.crossing([500], [:middle], 40))

@@ -1,7 +1,7 @@
 // Deleting a station, done with the controls.
 import test_tabs { BrowserTab, css, open_blank_tab, open_tab, wait }
 import ./driving { count_at, delete_at, follow, stars, text_of, three_stations, visit, wading }
-import ./rules/fixtures { crossing, even_crossing, plan_a }
+import ./rules/fixtures { alder_4_plan, crossing, even_crossing, spaced_marks, work_at }
 import ./rules/gauging { Move }
 import ./saves { visit_key }
 import ./tables { notebook_cells }
@@ -59,7 +59,7 @@ test "a count at the wrong height is gone from the debrief and the entry, but it
   follow(tab, [:sound(600), :count(600, :upper, 40)])
   wait(3s)
   delete_at(tab, 600)
-  follow(tab, even_crossing(600, 960, 60, 40)[1..])
+  follow(tab, work_at(spaced_marks(600, 960, 60), [:middle], 40))
   wait(3s)
   expect notebook_cells(tab, [:station, :turns], lines: :line(8)) == ["6.00", "80 in 40 s at 0.6"]
   expect tab.is_visible(offer)
@@ -96,7 +96,7 @@ test "with no count left she can still delete, and the gap that it leaves costs 
   set_time_limit(120s)
   tab = open_tab("/")
   visit(tab, "Alder Run", number: 4)
-  follow(tab, plan_a(40))
+  follow(tab, alder_4_plan(40))
   wait(3s)
   expect text_of(tab, "#total, #counts-left") == "3.232 m³/s | 0"
   delete_at(tab, 910)
@@ -279,7 +279,7 @@ test "a station can still be deleted when nothing can be saved" {
 
 test "finishing with every count deleted asks first" {
   tab = wading()
-  follow(tab, crossing([500], [:middle], 40)[1..] + [Move.sound(700), :delete(500)])
+  follow(tab, work_at([500], [:middle], 40) + [Move.sound(700), :delete(500)])
   tab.click("Finish, and see the river")
   expect tab.is_visible("You've deleted every count that you took.")
 }

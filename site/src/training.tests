@@ -2,7 +2,7 @@
 import clock { FakeClock }
 import test_tabs { BrowserTab, css, open_tab, wait }
 import ./driving { follow, gauge, in_logbook, stars, text_of, visit }
-import ./rules/fixtures { crossing, plan_a, plan_b, plan_c }
+import ./rules/fixtures { alder_4_plan, alder_5_plan, alder_80_plan, crossing }
 import ./rules/gauging { Move }
 import ./saves { records_key }
 
@@ -25,7 +25,7 @@ fn check_fits(tab: BrowserTab, selector: Str) {
 test "six gaugings sign her off on Alder Run, and are handed in" {
   set_time_limit(10m)
   tab = open_tab("/")
-  gauge(tab, "Alder Run", 4, plan_a(10))
+  gauge(tab, "Alder Run", 4, alder_4_plan(10))
   tab.reload()
   second = open_tab("/")
   for either in [tab, second] {
@@ -37,7 +37,7 @@ test "six gaugings sign her off on Alder Run, and are handed in" {
   second.close()
   tab.click("Gauge it again")
   expect text_of(tab, "#try") == "Repeat"
-  follow(tab, plan_a(40) + [Move.finish])
+  follow(tab, alder_4_plan(40) + [Move.finish])
   expect stars(tab) == 3 and text_of(tab, "#verdict dd") == "3.232 | 3.184 | +1.5%"
   expect text_of(tab, "#scatter b") == "Scatter 1.9%"
   expect text_of(tab, "#last-try").ends_with("error +2.3%, scatter 12.4%, 2 stars.")
@@ -45,14 +45,14 @@ test "six gaugings sign her off on Alder Run, and are handed in" {
   expect tab.count(css(".reach:first-child .earned")) == 3
   tab.click("Stay here")
 
-  gauge(tab, "Alder Run", 5, plan_b())
+  gauge(tab, "Alder Run", 5, alder_5_plan())
   expect stars(tab) == 3 and tab.count(css("#signed-off")) == 0
   tab.click("Choose a river")
   expect text_of(tab, ".reach:first-child .standing") == "Last blind tries: 2 stars, then 3 stars"
   tab.click("Stay here")
   gauge(tab, "Heron Bend", 1, [:stretch_tape])
   expect stars(tab) == 0
-  gauge(tab, "Alder Run", 80, plan_c())
+  gauge(tab, "Alder Run", 80, alder_80_plan())
   expect stars(tab) == 3
     and text_of(tab, "#signed-off").starts_with("You're signed off on Alder Run")
   expect in_logbook(tab, ".standing")[0] == "Signed off, by entries 1, 3 and 5"
@@ -86,18 +86,18 @@ test "one sounding on a river that she then leaves costs her the sign-off" {
     (crossing([], [], 40), "Signed off, by entries 1, 2 and 3"),
   )
   tab = open_tab("/")
-  gauge(tab, "Alder Run", 5, plan_b())
-  gauge(tab, "Alder Run", 80, plan_c())
+  gauge(tab, "Alder Run", 5, alder_5_plan())
+  gauge(tab, "Alder Run", 80, alder_80_plan())
   visit(tab, "Alder Run", number: 9)
   follow(tab, soundings)
-  gauge(tab, "Alder Run", 4, plan_a(40))
+  gauge(tab, "Alder Run", 4, alder_4_plan(40))
   expect stars(tab) == 3 and in_logbook(tab, ".standing")[0] == standing
 }
 
 test "looking back in the middle of a gauging costs nothing" {
   set_time_limit(5m)
   tab = open_tab("/")
-  gauge(tab, "Alder Run", 5, plan_b())
+  gauge(tab, "Alder Run", 5, alder_5_plan())
   bed = tab.attribute(css(".true-bed"), "d")
   visit(tab, "Giant's Marbles", number: 77)
   follow(tab, crossing([160, 220], [:middle], 40))
@@ -117,7 +117,7 @@ test "looking back in the middle of a gauging costs nothing" {
 
 test "a browser from before the logbook keeps its best stars, and its gauging becomes entry 1" {
   set_time_limit(5m)
-  tab = driving.resumed_from_before_logbook(:run, 5, plan_b() + [Move.finish])
+  tab = driving.resumed_from_before_logbook(:run, 5, alder_5_plan() + [Move.finish])
   tab.store(:unsent, records_key, `{"stars":{"run":3,"bend":2}}`)
   tab.reload()
   tab.click("Choose a river")

@@ -2,7 +2,7 @@
 import clock { FakeClock }
 import test_tabs { BrowserTab, css, open_tab }
 import ./driving { csv_lines, follow, gauge, in_logbook, text_of, with_entries }
-import ./rules/fixtures { crossing, logbook_of, plan_a, plan_b, plan_c }
+import ./rules/fixtures { alder_4_plan, alder_5_plan, alder_80_plan, crossing, logbook_of }
 import ./saves { damage, tear_filed }
 
 with test_tabs
@@ -17,11 +17,11 @@ fn results(tab: BrowserTab) -> Text {
 test "an entry that can't be read breaks her run, and three more after it sign her off" {
   set_time_limit(10m)
   tab = open_tab("/")
-  gauge(tab, "Alder Run", 4, plan_a(40))
-  gauge(tab, "Alder Run", 5, plan_b())
+  gauge(tab, "Alder Run", 4, alder_4_plan(40))
+  gauge(tab, "Alder Run", 5, alder_5_plan())
   driving.visit(tab, "Alder Run", number: 1)
   follow(tab, crossing([400], [:middle], 40))
-  gauge(tab, "Alder Run", 80, plan_c())
+  gauge(tab, "Alder Run", 80, alder_80_plan())
   damage(tab, 3)
   expect in_logbook(tab, "tbody .earned").size == 9
   expect in_logbook(tab, ".signed").is_empty() and tab.count(css("#signed-off")) == 0
@@ -33,10 +33,10 @@ test "an entry that can't be read breaks her run, and three more after it sign h
   expect lines.size == 4 and lines[2] == "3,,,,,,,,,,,,,unreadable"
   expect lines[3].ends_with(",3,finished")
 
-  gauge(tab, "Alder Run", 6, plan_b())
+  gauge(tab, "Alder Run", 6, alder_5_plan())
   expect text_of(tab, "#verdict dd").starts_with("2.692 |") and tab.count(css(".earned")) == 3
   expect in_logbook(tab, ".signed").is_empty()
-  gauge(tab, "Alder Run", 8, plan_b())
+  gauge(tab, "Alder Run", 8, alder_5_plan())
   expect text_of(tab, "#verdict dd").starts_with("2.984 |") and tab.count(css(".earned")) == 3
   expect in_logbook(tab, ".signed") == ["Signed off, by entries 4, 5 and 6"]
   expect results(tab) == "finished, finished, unreadable, finished, finished, signed off"
@@ -48,7 +48,7 @@ test "the newest entry keeps its number when it can't be read, so the next can't
   damage(tab, 3)
   warned = in_logbook(tab, ".alert")
   before = results(tab)
-  gauge(tab, "Alder Run", 5, plan_b())
+  gauge(tab, "Alder Run", 5, alder_5_plan())
   expect in_logbook(tab, ".signed").is_empty()
   expect results(tab) == "finished, finished, unreadable, finished"
   expect before == "finished, finished, unreadable"

@@ -1,7 +1,7 @@
 // What the page teaches about counting at several heights.
 import test_tabs { BrowserTab, css, open_tab }
 import ./driving { count_at, delete_at, text_of, visit }
-import ./rules/fixtures { crossing }
+import ./rules/fixtures { crossing, work_at }
 import ./rules/gauging { Move }
 import ./rules/meter { Height }
 import ./tables { notebook_cells }
@@ -58,7 +58,7 @@ fn ford(over_weed: [Height]) -> List<Move> {
   var moves: List<Move> = [:stretch_tape]
   for at in 170..=770 by 60 {
     heights: [Height] = if [410, 470, 530, 650, 710].has(at) { over_weed } else { [:middle] }
-    moves.extend(crossing([at], heights, 40)[1..])
+    moves.extend(work_at([at], heights, 40))
   }
 
   moves + [Move.finish]
@@ -82,8 +82,8 @@ test "whichever heights she counts at, she's told just when 0.6 is mixed with an
   counted = Height.all.filter(_ => each(false, true))
 
   // The neighbors show that it goes by one station's counts, and not by the whole notebook's.
-  neighbors = crossing([350], [:middle], 40) + crossing([470], [:upper, :lower], 40)[1..]
-  tab = driving.resumed(:weeds, 3, neighbors + crossing([410], counted, 40)[1..])
+  neighbors = crossing([350], [:middle], 40) + work_at([470], [:upper, :lower], 40)
+  tab = driving.resumed(:weeds, 3, neighbors + work_at([410], counted, 40))
   tab.set_frame_rate(10)
   controls = css("#place, .segmented, #count")
   places = tab.bounding_boxes(controls)

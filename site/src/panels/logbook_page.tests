@@ -1,6 +1,6 @@
 import test_tabs { css, open_tab }
 import ../driving { follow, in_logbook, text_of, visit, wading }
-import ../rules/fixtures { crossing, plan_b }
+import ../rules/fixtures { alder_5_plan, crossing }
 import ../rules/gauging { Move }
 import ../rules/reach { Reach }
 
@@ -17,7 +17,7 @@ test "the logbook opens before there's an entry, and says how to make one" {
 
 test "entries are listed newest first, and only a finished one has the true river's figures" {
   set_time_limit(120s)
-  tab = driving.resumed(:run, 5, plan_b())
+  tab = driving.resumed(:run, 5, alder_5_plan())
   driving.finish(tab)
   visit(tab, "Giant's Marbles", number: 77)
   follow(tab, crossing([400], [:middle], 40))
@@ -69,7 +69,7 @@ test "choosing a river from the logbook takes her there" {
 
 test "every figure in the logbook can be read without scrolling sideways, at any width" {
   set_time_limit(5m)
-  tab = driving.resumed(:run, 5, plan_b() + [Move.finish])
+  tab = driving.resumed(:run, 5, alder_5_plan() + [Move.finish])
   visit(tab, "Giant's Marbles", number: 9999)
   follow(tab, crossing([400], [:middle], 40))
   driving.gauge(tab, "Giant's Marbles", 9999, crossing([400], [:middle], 40))

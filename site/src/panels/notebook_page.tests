@@ -1,6 +1,6 @@
 import test_tabs { BrowserTab, css }
 import ../driving { count_at, text_of, three_stations, wading }
-import ../rules/fixtures { crossing, even_crossing }
+import ../rules/fixtures { crossing, even_crossing, marbles_77_gap_plan }
 import ../rules/meter { Height }
 import ../tables { notebook_cells }
 
@@ -71,7 +71,7 @@ fn check_nothing_is_cut_off(tab: BrowserTab) {
 }
 
 test "at 390 px, every note and the gap can be read whole, before and after finishing" {
-  tab = driving.resumed(:boulders, 77, even_crossing(160, 820, 60, 40))
+  tab = driving.resumed(:boulders, 77, marbles_77_gap_plan())
   tab.resize(390, 800)
   expect text_of(tab, ".note .upstream") == "Upstream | Upstream | Upstream"
   check_nothing_is_cut_off(tab)

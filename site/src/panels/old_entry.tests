@@ -1,6 +1,6 @@
 import test_tabs { BrowserTab, css, wait }
 import ../driving { follow, text_of, three_stations, visit }
-import ../rules/fixtures { crossing, plan_a, plan_b }
+import ../rules/fixtures { alder_4_plan, alder_5_plan, crossing }
 import ../rules/gauging { Move }
 
 with test_tabs
@@ -40,7 +40,7 @@ test "an old entry's debrief is the one that she saw, whatever river she's on no
 
 test "an old repeat is compared with the try before it, and not with a later one" {
   set_time_limit(120s)
-  tab = driving.resumed(:run, 4, plan_a(10) + [Move.finish])
+  tab = driving.resumed(:run, 4, alder_4_plan(10) + [Move.finish])
   for _ in 0..2 {
     tab.click("Gauge it again")
     follow(tab, [:stretch_tape, :finish])
@@ -67,7 +67,7 @@ test "an abandoned entry has its notebook, with no links and nothing of the true
 
 test "no key or click does fieldwork in an old entry, and she comes back to her kit as it was" {
   set_time_limit(120s)
-  tab = driving.resumed(:run, 5, plan_b() + [Move.finish])
+  tab = driving.resumed(:run, 5, alder_5_plan() + [Move.finish])
   tab.click("Gauge it again")
   follow(tab, crossing([500], [:middle], 20))
   for key in ["right", "2"] { tab.press(key) }
@@ -84,7 +84,7 @@ test "no key or click does fieldwork in an old entry, and she comes back to her 
 }
 
 test "she comes back to the cause that she was reading about" {
-  tab = driving.resumed(:run, 5, plan_b() + [Move.finish])
+  tab = driving.resumed(:run, 5, alder_5_plan() + [Move.finish])
   tab.click(css("[role=tab] span", text: "Short counts"))
   open_entry(tab, 1)
   expect text_of(tab, "[aria-selected=true] > :first-child") == "Wide spacing"

@@ -1,6 +1,6 @@
 import test_tabs { css, wait }
 import ../driving { box_of, count_at, number_in, text_of, three_stations, wading }
-import ../rules/fixtures { even_crossing }
+import ../rules/fixtures { marbles_77_gap_plan }
 import ../tables { notebook_cells }
 
 with test_tabs
@@ -41,7 +41,7 @@ test "the guidance leads from the first station to a notebook with no flags" {
 }
 
 test "an upstream share has no sign in the chart or the notebook, and its bar hangs below the line" {
-  tab = driving.resumed(:boulders, 77, even_crossing(160, 820, 60, 40))
+  tab = driving.resumed(:boulders, 77, marbles_77_gap_plan())
   expect notebook_cells(tab, [:station, :share], lines: :line(6)) == ["4.00", "10.4%"]
   expect text_of(tab, ".bar[data-at='400'] text") == "10.4%"
   expect number_in(tab, ".bar[data-at='400'] rect", "y")

@@ -1,6 +1,6 @@
 import test_tabs { BrowserTab, css, open_tab }
 import ../driving { follow, in_logbook, text_of, visit, with_entries }
-import ../rules/fixtures { logbook_of, plan_b }
+import ../rules/fixtures { alder_5_plan, logbook_of }
 
 with test_tabs
 
@@ -32,7 +32,7 @@ test "the logbook and the chooser give each kind's sign-off, or else its last tw
 test "only the debrief that earns a sign-off says so" {
   set_time_limit(120s)
   tab = with_entries(logbook_of([(:run, 1, 2), (:run, 2, 3)]).entries)
-  driving.gauge(tab, "Alder Run", 5, plan_b())
+  driving.gauge(tab, "Alder Run", 5, alder_5_plan())
   tab.reload()
   expect text_of(tab, "#signed-off") == "You're signed off on Alder Run, by entries 1, 2 and 3."
   driving.gauge(tab, "Alder Run", 6, [:stretch_tape])

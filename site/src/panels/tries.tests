@@ -1,6 +1,6 @@
 import test_tabs { css, open_tab }
 import ../driving { follow, text_of, visit }
-import ../rules/fixtures { crossing, plan_a }
+import ../rules/fixtures { alder_4_plan, crossing }
 import ../rules/gauging { Move }
 
 with test_tabs
@@ -33,7 +33,7 @@ test "a river stays blind if she left it before a sounding" {
 
 test "a repeat's debrief gives her last finished try there" {
   set_time_limit(120s)
-  tab = driving.resumed(:run, 4, plan_a(10) + [Move.finish])
+  tab = driving.resumed(:run, 4, alder_4_plan(10) + [Move.finish])
   expect tab.count(css("#last-try")) == 0
   tab.click("Gauge it again")
   follow(tab, [:stretch_tape, :finish])

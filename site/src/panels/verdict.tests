@@ -1,6 +1,9 @@
 import test_tabs { BrowserTab, css, open_tab }
 import ../driving { resumed, stars, text_of }
-import ../rules/fixtures { crossing, even_crossing }
+import ../rules/fixtures {
+  alder_4_plan, alder_5_gap_plan, alder_5_plan, alder_80_plan, alder_9_plan, crossing,
+  even_crossing, marbles_1_gap_plan, thunder_42_plan,
+}
 import ../rules/gauging { Move }
 import ../rules/reach { Reach }
 import ../saves { records_key }
@@ -12,7 +15,7 @@ fn finished(reach: Reach, number: Int, moves: [Move]) -> BrowserTab {
 }
 
 test "hurried counts whose errors cancel don't earn the third star" {
-  tab = finished(:run, 4, even_crossing(140, 1050, 70, 10))
+  tab = finished(:run, 4, alder_4_plan(10))
   expect text_of(tab, "#verdict dd").starts_with("3.256")
   expect text_of(tab, "[role=tab]:nth-child(3) b") == "+0.8%"
   expect stars(tab) == 2
@@ -23,11 +26,11 @@ test "hurried counts whose errors cancel don't earn the third star" {
 test "the scatter is always shown with its limit, and is judged as it's printed" {
   set_time_limit(5m)
   (reach, number, moves, scatter, earned) = each(
-    (Reach.run, 4, even_crossing(140, 1050, 70, 40), "1.9%, against a limit of 5%.", 3),
-    (Reach.run, 5, even_crossing(240, 960, 60, 40), "2.5%, against a limit of 5%.", 3),
-    (Reach.run, 80, even_crossing(150, 990, 70, 20), "5.0%, against a limit of 5%.", 3),
-    (Reach.storm, 42, even_crossing(110, 1060, 50, 20), "6.8%, against a limit of 12%.", 3),
-    (Reach.boulders, 1, even_crossing(110, 650, 20, 40), "2.9%, against a limit of 5%.", 0),
+    (Reach.run, 4, alder_4_plan(40), "1.9%, against a limit of 5%.", 3),
+    (Reach.run, 5, alder_5_plan(), "2.5%, against a limit of 5%.", 3),
+    (Reach.run, 80, alder_80_plan(), "5.0%, against a limit of 5%.", 3),
+    (Reach.storm, 42, thunder_42_plan(), "6.8%, against a limit of 12%.", 3),
+    (Reach.boulders, 1, marbles_1_gap_plan(), "2.9%, against a limit of 5%.", 0),
     (Reach.run, 1, crossing([], [], 40), "0.0%, against a limit of 5%.", 0),
   )
   tab = finished(reach, number, moves)
@@ -36,7 +39,7 @@ test "the scatter is always shown with its limit, and is judged as it's printed"
 }
 
 test "a scatter of 5.1% costs the third star" {
-  tab = finished(:run, 9, even_crossing(130, 830, 70, 20))
+  tab = finished(:run, 9, alder_9_plan())
   expect text_of(tab, "#scatter.flagged")
     .starts_with("Scatter 5.1%, against a limit of 5%. That cost you")
   expect stars(tab) == 2
@@ -49,11 +52,7 @@ test "the scatter isn't blamed for a star that she would have missed anyway" {
 }
 
 test "a gauging from before the logbook is judged by today's rules, and its old stars stay" {
-  tab = driving.resumed_from_before_logbook(
-    :run,
-    5,
-    even_crossing(250, 970, 60, 40) + [Move.finish],
-  )
+  tab = driving.resumed_from_before_logbook(:run, 5, alder_5_gap_plan() + [Move.finish])
   tab.store(:unsent, records_key, `{"stars":{"run":3}}`)
   tab.reload()
   expect stars(tab) == 1

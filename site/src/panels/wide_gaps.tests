@@ -1,12 +1,14 @@
 // What the notebook, the advice and the debrief make of water that has no count.
 import test_tabs { css, role, wait }
 import ../driving { count_at, resumed, text_of, wading }
-import ../rules/fixtures { crossing, even_crossing }
+import ../rules/fixtures {
+  alder_5_gap_plan, alder_5_plan, crossing, marbles_1_gap_plan, marbles_77_gap_plan,
+}
 
 with test_tabs
 
 test "leaving the last 2.7 m unmeasured is listed, and earns no star" {
-  tab = resumed(:boulders, 1, even_crossing(110, 650, 20, 40))
+  tab = resumed(:boulders, 1, marbles_1_gap_plan())
   expect text_of(tab, "#total") == "1.431 m³/s" and tab.count(css(".pennant")) == 0
 
   // Her counts are spent, so there's no link, and nothing to ask her.
@@ -18,7 +20,7 @@ test "leaving the last 2.7 m unmeasured is listed, and earns no star" {
 }
 
 test "a gap of exactly a sixth isn't wide, and finishing doesn't ask" {
-  tab = resumed(:run, 5, even_crossing(240, 960, 60, 40))
+  tab = resumed(:run, 5, alder_5_plan())
   expect text_of(tab, "#total") == "2.795 m³/s" and tab.count(css("#gaps")) == 0
   expect text_of(tab, "#guidance").starts_with("No strip is over")
   tab.click("Finish, and see the river")
@@ -26,7 +28,7 @@ test "a gap of exactly a sixth isn't wide, and finishing doesn't ask" {
 }
 
 test "a gap that's 10 cm wider is named, outlasts a sounding, asks first and costs two stars" {
-  tab = resumed(:run, 5, even_crossing(250, 970, 60, 40))
+  tab = resumed(:run, 5, alder_5_gap_plan())
   expect text_of(tab, "#total") == "2.798 m³/s" and tab.count(css(".pennant")) == 0
   expect text_of(tab, "#guidance").starts_with("The widest gap, 0.90–2.50 m,")
   expect text_of(tab, "#guidance button") == "Try 1.70 m"
@@ -46,7 +48,7 @@ test "a gap that's 10 cm wider is named, outlasts a sounding, asks first and cos
 }
 
 test "a count in the gap ends it, once the count has played out" {
-  tab = resumed(:run, 5, even_crossing(250, 970, 60, 40))
+  tab = resumed(:run, 5, alder_5_gap_plan())
   tab.click(css("#guidance button"))
   tab.press("enter")
   expect text_of(tab, "#gaps b") == "0.90–2.50 m"
@@ -67,7 +69,7 @@ test "gaps are listed from the first count on, in the tape's order" {
 }
 
 test "a wide gap is listed beside flags, which the advice puts first" {
-  tab = resumed(:boulders, 77, even_crossing(160, 820, 60, 40))
+  tab = resumed(:boulders, 77, marbles_77_gap_plan())
   expect text_of(tab, "#gaps li > *") == "8.20–10.30 m | Try 9.20 m"
   expect text_of(tab, "#guidance").starts_with("4 strips carry over 12%")
 }

@@ -1,5 +1,5 @@
 import ./channels { generate }
-import ./fixtures { canal, crossing, even_crossing }
+import ./fixtures { alder_4_plan, alder_80_plan, alder_9_plan, canal, crossing, thunder_42_plan }
 import ./gauging { Move, replay }
 import ./reach { Reach }
 import ./river { Patch, Wave }
@@ -129,18 +129,16 @@ test "a scatter may print as its limit, and a tenth more costs the third star" {
   }
 }
 
-test "the scatter is the owner's count of liters, over the true flow" {
-  (number, first, last, liters, true_flow) =
-    each((80, 150, 990, 151, 3002), (9, 130, 830, 121, 2377))
-  debrief = Debrief(replay(:run, generate(:run, number), even_crossing(first, last, 70, 20)))
+test "the scatters on either side of the limit come from 151 liters in 3,002, and 121 in 2,377" {
+  (number, moves, liters, true_flow) =
+    each((80, alder_80_plan(), 151, 3002), (9, alder_9_plan(), 121, 2377))
+  debrief = Debrief(replay(:run, generate(:run, number), moves))
   expect debrief.accounts.sum(account => account.counts.abs()) == liters
   expect debrief.truth.flow == true_flow
 }
 
-test "two careful gaugings report the totals that the owner recorded" {
-  (reach, number, moves, total) = each(
-    (Reach.run, 4, even_crossing(140, 1050, 70, 40), 3232),
-    (Reach.storm, 42, even_crossing(110, 1060, 50, 20), 2746),
-  )
+test "careful gaugings report 3,232 liters on Alder Run No. 4, and 2,746 on Thunder Flats No. 42" {
+  (reach, number, moves, total) =
+    each((Reach.run, 4, alder_4_plan(40), 3232), (Reach.storm, 42, thunder_42_plan(), 2746))
   expect Debrief(replay(reach, generate(reach, number), moves)).reported == total
 }

@@ -1,7 +1,7 @@
-import ./fixtures { crossing, plan_a, today }
+import ./fixtures { alder_4_plan, crossing, today }
 
 test "a finished entry has its debrief's figures" {
-  entry = Entry(1, today, :run, 4, plan_a(10) + [Move.finish])
+  entry = Entry(1, today, :run, 4, alder_4_plan(10) + [Move.finish])
   expect (entry.counts, entry.seconds, entry.reported) == (14, 615, 3256)
   expect entry.outcome == Outcome { true_flow: 3184, scatter: 124, cause: :spacing, stars: 2 }
 }

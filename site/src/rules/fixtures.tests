@@ -16,9 +16,9 @@ pub const canal = River {
   pool_speed: 600.0,
 }
 
-// Stretches the tape, and then sounds and counts at each of the marks.
-pub fn crossing(marks: [Int], heights: [Height], seconds: CountSeconds) -> List<Move> {
-  var moves: List<Move> = [:stretch_tape]
+// Sounds and counts at each of the marks, once the tape is up.
+pub fn work_at(marks: [Int], heights: [Height], seconds: CountSeconds) -> List<Move> {
+  var moves = List<Move>()
   for at in marks {
     moves.push(:sound(at))
     for height in heights { moves.push(:count(at, height, seconds)) }
@@ -27,20 +27,41 @@ pub fn crossing(marks: [Int], heights: [Height], seconds: CountSeconds) -> List<
   moves
 }
 
-// Stretches the tape, and counts once at 0.6 on evenly spaced marks.
-pub fn even_crossing(first: Int, last: Int, step: Int, seconds: CountSeconds) -> List<Move> {
-  crossing(List.filled_by((last - first) / step + 1, i => first + step * i), [:middle], seconds)
+// Stretches the tape, and then sounds and counts at each of the marks.
+pub fn crossing(marks: [Int], heights: [Height], seconds: CountSeconds) -> List<Move> {
+  [Move.stretch_tape] + work_at(marks, heights, seconds)
 }
 
+pub fn spaced_marks(first: Int, last: Int, step: Int) -> List<Int> {
+  List.filled_by((last - first) / step + 1, i => first + step * i)
+}
+
+// Stretches the tape, and counts once at 0.6 on evenly spaced marks.
+pub fn even_crossing(first: Int, last: Int, step: Int, seconds: CountSeconds) -> List<Move> {
+  crossing(spaced_marks(first, last, step), [:middle], seconds)
+}
+
+// Each plan is named for its river. This one earns three stars with 40 s counts, and two with 10 s.
+pub fn alder_4_plan(seconds: CountSeconds) -> List<Move> { even_crossing(140, 1050, 70, seconds) }
+
+// These earn three stars. The first also does on Alder Run No. 6 and No. 8.
+pub fn alder_5_plan() -> List<Move> { even_crossing(240, 960, 60, 40) }
+
+pub fn alder_80_plan() -> List<Move> { even_crossing(150, 990, 70, 20) }
+
+pub fn thunder_42_plan() -> List<Move> { even_crossing(110, 1060, 50, 20) }
+
+// This one's scatter is just too much for the third star.
+pub fn alder_9_plan() -> List<Move> { even_crossing(130, 830, 70, 20) }
+
+// These each leave one wide gap.
+pub fn alder_5_gap_plan() -> List<Move> { even_crossing(250, 970, 60, 40) }
+
+pub fn marbles_1_gap_plan() -> List<Move> { even_crossing(110, 650, 20, 40) }
+
+pub fn marbles_77_gap_plan() -> List<Move> { even_crossing(160, 820, 60, 40) }
+
 pub const today = Date { year: 2027, month: 1, day: 8 }
-
-// These three are for Alder Run No. 4, No. 5 and No. 80. Each earns three stars there, though the
-// first earns two with 10 s counts.
-pub fn plan_a(seconds: CountSeconds) -> List<Move> { even_crossing(140, 1050, 70, seconds) }
-
-pub fn plan_b() -> List<Move> { even_crossing(240, 960, 60, 40) }
-
-pub fn plan_c() -> List<Move> { even_crossing(150, 990, 70, 20) }
 
 // A try's kind of river, its river's number, and its stars, which are none if it was abandoned.
 pub type Try = (Reach, RiverNumber, StarCount?)

@@ -1,4 +1,4 @@
-import ./fixtures { plan_b, today }
+import ./fixtures { alder_5_plan, today }
 
 // `file` is the archive catching up, and `forget` is a tab finding that it has.
 type Step =
@@ -54,7 +54,7 @@ test "each gauging that ends is entered once, whenever the filing is done" (step
 }
 
 test "a gauging that was finished before the logbook is entered once, even if she leaves at once" {
-  var visit = Visit { number: 5, moves: plan_b() + [Move.finish] }
+  var visit = Visit { number: 5, moves: alder_5_plan() + [Move.finish] }
   for _ in 0..each(0, 2) { visit.enter_if_missing(Logbook(), today) }
   visit.leave_for(:bend, 1, Logbook(), today)
   expect visit.latest.map(entry => (entry.number, entry.reported, Int(entry.stars())))
