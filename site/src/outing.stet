@@ -1,7 +1,6 @@
 // The page's state. Of the present gauging, it saves only which river this is and the moves so far,
 // and derives the rest.
 import locale
-import storage
 import time { Date }
 import ./archive
 import ./headset
@@ -13,16 +12,12 @@ import ./rules/meter { CountSeconds, Height }
 import ./rules/reach { Reach }
 import ./rules/river { nearest }
 import ./rules/visit { Visit }
+import ./slots
 
 // A count plays this many times faster than life, but always outlasts a double click, whose second
 // half would otherwise spend another.
 const time_lapse = 25.0
 const shortest_show_seconds = 0.6
-
-// Only `:unsent` outlasts a crash. A visit that's in `:local` stands in until there's one there.
-const visit_key = "stream-gauging.visit"
-live earlier = storage.slot(visit_key, Visit {})
-live saved = storage.slot(visit_key, @earlier.value, area: :unsent, on.outside_change: end_count())
 
 // Where the trainee was last sent, which may be past the water's edge.
 var wanted_at: Int? = none
@@ -34,11 +29,11 @@ pub var seconds: CountSeconds = 40
 pub var count_progress = 1.0
 pub live is_counting = @count_progress < 1.0
 
-pub live saved_visit = @saved.value
-pub live reach = @saved.value.reach
-pub live number = @saved.value.number
+pub live saved_visit = slots.visit.value
+pub live reach = slots.visit.value.reach
+pub live number = slots.visit.value.number
 pub live river = generate(@reach, @number)
-live moves = @saved.value.moves
+live moves = slots.visit.value.moves
 live booked = replay(@reach, @river, @moves)
 
 // The page leaves out a count that she's still watching, or the notebook would give away its end.
@@ -66,12 +61,12 @@ pub live meter_count = @booked.notebook.station(@rod_at)?.count(@height)
 live count_move = Move.count(@rod_at, @height, @seconds)
 pub live count_refusal = @gauging.count_refusal(@rod_at, @height, @seconds)
 
-live latest = @saved.value.latest
+live latest = slots.visit.value.latest
 pub live logbook = archive.filed.including(@latest)
 
 // The present gauging's own entry, once it's finished.
 pub live entry = if @phase == :finished {
-  @logbook.entries.last_where(other => @saved.value.is_finished_in(other))
+  @logbook.entries.last_where(other => slots.visit.value.is_finished_in(other))
 } else {
   none
 }
@@ -83,7 +78,7 @@ pub live is_blind = if @entry is some(own) {
 }
 
 fn play(move: Move) {
-  if @booked.refusal(move) is none { @saved.change(it => it.moves.push(move)) }
+  if @booked.refusal(move) is none { slots.visit.change(it => it.moves.push(move)) }
 }
 
 // With no number, it picks a river that would be blind, if there is one.
@@ -92,7 +87,7 @@ pub fn visit(kind: Reach, river_number: RiverNumber?) {
   @height = :middle
   (filed, is_on_disk, date) = (archive.filed, archive.is_on_disk, today())
   start = another_number()
-  @saved.change(it => {
+  slots.visit.change(it => {
     if river_number is some(chosen) {
       it.leave_for(kind, chosen, filed, date)
     } else {
@@ -128,7 +123,7 @@ pub fn sound() { play(:sound(@rod_at)) }
 
 pub fn delete_station(at: Int, seen: Visit) {
   end_count()
-  @saved.change(it => it.delete_station(at, seen))
+  slots.visit.change(it => it.delete_station(at, seen))
 }
 
 pub fn set_height(chosen: Height) {
@@ -154,7 +149,7 @@ pub fn end_count() { @count_progress = 1.0 }
 pub fn finish() {
   end_count()
   (filed, date) = (archive.filed, today())
-  @saved.change(it => it.finish(filed, date))
+  slots.visit.change(it => it.finish(filed, date))
   records.note_stars(@reach, Debrief(@gauging).stars())
 }
 
@@ -162,12 +157,12 @@ task enter_found_gauging {
   run while not archive.is_loading and @phase == :finished and @entry is none
 
   (filed, date) = (archive.filed, today())
-  @saved.change(it => it.enter_if_missing(filed, date))
+  slots.visit.change(it => it.enter_if_missing(filed, date))
 }
 
 // If the end of a gauging couldn't be saved, a reload will undo it, so its entry has to wait too.
 task file_entries {
-  run while archive.is_open and not @saved.has_failed
+  run while archive.is_open and not slots.visit.has_failed
   restart on @latest
 
   for unfiled in @latest { archive.file(unfiled) }
