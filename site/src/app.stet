@@ -20,6 +20,7 @@ import ./rules/channels { RiverNumber }
 import ./rules/reach { Reach }
 import ./screen
 import ./scrolling
+import ./travel
 
 // Nothing can be entered, or called blind, until the logbook has been read.
 view Page() {
@@ -47,7 +48,7 @@ view Page() {
         }
         :logbook(from_entry) => <LogbookPage from_entry={from_entry}/>
         :entry(number) => {
-          for entry in outing.logbook.entries if entry.number == number {
+          for entry in archive.logbook.entries if entry.number == number {
             <OldEntry entry={entry}/>
           }
         }
@@ -65,7 +66,7 @@ view Masthead() {
     <h1><Icon name={icons.waves}/>"Wading a Stream Gauging"</h1>
     if screen.showing == :river {
       <p class="site">"{outing.reach.title} · No. {outing.number}"</p>
-      <TryBadge is_blind={outing.is_blind}/>
+      <TryBadge is_blind={archive.is_present_try_blind}/>
     }
     <div class="tools">
       <button class="ghost" aria-pressed={headset.is_on} on.click={headset.toggle()}>
@@ -95,17 +96,21 @@ view Fieldwork() {
 }
 
 view Debriefing() {
-  <DebriefPage gauging={outing.gauging} entry={outing.entry} is_hidden={screen.showing != :river}>
+  <DebriefPage
+    gauging={outing.gauging}
+    entry={archive.present_entry}
+    is_hidden={screen.showing != :river}
+  >
     <div class="onward">
-      <button on.click={set_out(outing.reach, outing.number)}>"Gauge it again"</button>
-      <button class="primary" on.click={set_out(outing.reach.next(), none)}>
+      <button on.click={go_on(outing.reach, outing.number)}>"Gauge it again"</button>
+      <button class="primary" on.click={go_on(outing.reach.next(), none)}>
         "On to {outing.reach.next().title}"
       </button>
     </div>
   </DebriefPage>
 }
 
-fn set_out(reach: Reach, number: RiverNumber?) {
-  outing.visit(reach, number)
+fn go_on(reach: Reach, number: RiverNumber?) {
+  travel.set_out(reach, number)
   Window.focus("stretch")
 }

@@ -1,15 +1,12 @@
 // The page's state. Of the present gauging, it saves only which river this is and the moves so far,
 // and derives the rest.
-import locale
-import time { Date }
 import ./archive
 import ./headset
 import ./records
-import ./rules/channels { RiverNumber, generate, last_river_number }
+import ./rules/channels { generate }
 import ./rules/debrief { Debrief }
 import ./rules/gauging { Move, mark_spacing, replay }
 import ./rules/meter { CountSeconds, Height }
-import ./rules/reach { Reach }
 import ./rules/river { nearest }
 import ./rules/visit { Visit }
 import ./slots
@@ -46,7 +43,6 @@ pub live gauging = if @is_counting {
 pub live phase = @gauging.phase
 pub live tally = @gauging.tally()
 pub live wide_gaps = @gauging.notebook.wide_gaps()
-pub live has_unfinished_work = @gauging.is_under_way()
 pub live can_go_on = @gauging.can_go_on()
 
 pub live first_mark = @river.near_edge + mark_spacing
@@ -61,49 +57,8 @@ pub live meter_count = @booked.notebook.station(@rod_at)?.count(@height)
 live count_move = Move.count(@rod_at, @height, @seconds)
 pub live count_refusal = @gauging.count_refusal(@rod_at, @height, @seconds)
 
-live latest = slots.visit.value.latest
-pub live logbook = archive.filed.including(@latest)
-
-// The present gauging's own entry, once it's finished.
-pub live entry = if @phase == :finished {
-  @logbook.entries.last_where(other => slots.visit.value.is_finished_in(other))
-} else {
-  none
-}
-
-pub live is_blind = if @entry is some(own) {
-  @logbook.is_blind(own)
-} else {
-  @logbook.would_be_blind(@reach, @number)
-}
-
 fn play(move: Move) {
   if @booked.refusal(move) is none { slots.visit.change(it => it.moves.push(move)) }
-}
-
-// With no number, it picks a river that would be blind, if there is one.
-pub fn visit(kind: Reach, river_number: RiverNumber?) {
-  end_count()
-  @height = :middle
-  (filed, is_on_disk, date) = (archive.filed, archive.is_on_disk, today())
-  start = another_number()
-  slots.visit.change(it => {
-    if river_number is some(chosen) {
-      it.leave_for(kind, chosen, filed, date)
-    } else {
-      it.leave_for_any(kind, start, filed, date)
-    }
-
-    if is_on_disk { it.forget_filed(filed) }
-  })
-}
-
-// The date in UTC is only for a browser that doesn't know its own time zone.
-fn today() -> Date { locale.local_date(Clock.now()) else time.date(Clock.now()) }
-
-// Picks any river number but the present one.
-fn another_number() -> RiverNumber {
-  (@number + Random.below(last_river_number - 1)) % last_river_number + 1
 }
 
 pub fn stretch_tape() {
@@ -148,24 +103,9 @@ pub fn end_count() { @count_progress = 1.0 }
 
 pub fn finish() {
   end_count()
-  (filed, date) = (archive.filed, today())
+  (filed, date) = (archive.filed, archive.today())
   slots.visit.change(it => it.finish(filed, date))
   records.note_stars(@reach, Debrief(@gauging).stars())
-}
-
-task enter_found_gauging {
-  run while not archive.is_loading and @phase == :finished and @entry is none
-
-  (filed, date) = (archive.filed, today())
-  slots.visit.change(it => it.enter_if_missing(filed, date))
-}
-
-// If the end of a gauging couldn't be saved, a reload will undo it, so its entry has to wait too.
-task file_entries {
-  run while archive.is_open and not slots.visit.has_failed
-  restart on @latest
-
-  for unfiled in @latest { archive.file(unfiled) }
 }
 
 task watch_count {

@@ -1,4 +1,5 @@
 // What the trainee is told when she arrives.
+import ../archive
 import ../outing
 import ../rules/reach { briefing }
 
@@ -11,7 +12,7 @@ pub view Briefing() {
     </p>
     <p class="aside"><b>"{outing.reach.title}. "</b>{briefing(outing.reach)}</p>
     <p id="try-note" class="muted">
-      if outing.is_blind {
+      if archive.is_present_try_blind {
         "This is a blind try, toward a sign-off."
       } else {
         "This is a repeat, so it can't sign you off."

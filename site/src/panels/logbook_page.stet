@@ -4,9 +4,9 @@ import fields
 import icons { Icon }
 import locale
 import extra/data_table { Query, column }
+import ../archive
 import ../figures { cubic_meters, minutes, percent, signed_percent }
 import ../handing_in { logbook_csv }
-import ../outing
 import ../rules/entry { Entry }
 import ../rules/logbook { Logbook }
 import ../screen
@@ -58,25 +58,25 @@ pub view LogbookPage(from_entry: Int?) {
   <section id="logbook" class="paper panel logbook" aria-label="Your logbook" tabindex="-1">
     <header>
       <h2>"Logbook"</h2>
-      <button on.click={Files.download(File([logbook_csv(outing.logbook)], "logbook.csv"))}>
+      <button on.click={Files.download(File([logbook_csv(archive.logbook)], "logbook.csv"))}>
         <Icon name={icons.download}/>"Download the logbook"
       </button>
       <button class="primary" on.click={screen.show_river()}>"Back to your gauging"</button>
     </header>
     <Missing/>
     <Standings/>
-    if outing.logbook.entries.is_empty() {
+    if archive.logbook.entries.is_empty() {
       <p class="muted">
         "There are no entries yet. Each gauging that you finish or abandon makes one."
       </p>
     } else {
-      <Entries logbook={outing.logbook} from_entry={from_entry}/>
+      <Entries logbook={archive.logbook} from_entry={from_entry}/>
     }
   </section>
 }
 
 view Missing() {
-  live missing = outing.logbook.last_number() - outing.logbook.entries.size
+  live missing = archive.logbook.last_number() - archive.logbook.entries.size
 
   if @missing > 0 {
     <p class="alert warning">

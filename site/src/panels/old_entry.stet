@@ -1,8 +1,8 @@
 // An entry that she has opened from the logbook.
 import icons { Icon }
 import locale
+import ../archive
 import ../figures { minutes }
-import ../outing
 import ../rules/entry { Entry }
 import ../screen
 import ./debrief_page { DebriefPage }
@@ -19,7 +19,7 @@ pub view OldEntry(entry: Entry) {
         "Old entry {entry.number}: {entry.reach.title} No. {entry.river_number}"
       </h2>
       <p>
-        <TryBadge is_blind={outing.logbook.is_blind(entry)}/>
+        <TryBadge is_blind={archive.logbook.is_blind(entry)}/>
         " {if entry.outcome is none { "Abandoned" } else { "Finished" }} on {locale.date(entry.date)}, "
         "after {entry.counts.with_noun("count", "counts")} and {minutes(entry.seconds)} of work. "
         "Your present gauging is as you left it."

@@ -6,6 +6,7 @@ import ../records
 import ../rules/channels { RiverNumber }
 import ../rules/reach { Reach, briefing }
 import ../screen
+import ../travel
 import ./standing { Standing }
 import ./verdict { Stars }
 
@@ -14,7 +15,7 @@ pub view RiverChooser(on.close) {
   var number: RiverNumber? = none
 
   fn go() {
-    outing.visit(@chosen, @number)
+    travel.set_out(@chosen, @number)
     if screen.showing != :river { screen.show_river() }
     on.close()
   }
@@ -22,7 +23,7 @@ pub view RiverChooser(on.close) {
   <dialog.Dialog class="chooser" aria-label="Choose a river" on.close={on.close()}>
     <form on.submit={go()}>
       <h2>"Choose a river"</h2>
-      if outing.has_unfinished_work {
+      if outing.gauging.is_under_way() {
         <p class="alert warning">
           <Icon name={icons.triangle_alert}/>
           "Going there abandons this gauging. It goes in your logbook as abandoned, with no stars."

@@ -1,7 +1,7 @@
 // How near she is to being signed off.
 import icons { Icon }
+import ../archive
 import ../figures { stars }
-import ../outing
 import ../rules/entry { Entry }
 import ../rules/reach { Reach }
 import ../rules/sign_off { SignOff, blind_tries, earned_by }
@@ -11,8 +11,8 @@ fn earners(earned: SignOff) -> Text {
 }
 
 pub view Standing(reach: Reach) {
-  live earned = sign_off.sign_off(outing.logbook, reach)
-  live tries = blind_tries(outing.logbook, reach).map(entry => stars(entry.stars()))
+  live earned = sign_off.sign_off(archive.logbook, reach)
+  live tries = blind_tries(archive.logbook, reach).map(entry => stars(entry.stars()))
 
   <span class="standing" class.signed={@earned is not none}>
     if @earned is some(earned) {
@@ -36,7 +36,7 @@ pub view Standings() {
 }
 
 pub view SignedOff(entry: Entry) {
-  earned = earned_by(outing.logbook, entry) else return
+  earned = earned_by(archive.logbook, entry) else return
 
   <p id="signed-off" class="alert success">
     <Icon name={icons.badge_check}/>

@@ -1,6 +1,6 @@
 // Whether a gauging is blind or a repeat, and how a repeat went the last time.
+import ../archive
 import ../figures { percent, signed_percent, stars }
-import ../outing
 import ../rules/entry { Entry }
 
 pub view TryBadge(is_blind: Bool) {
@@ -10,7 +10,7 @@ pub view TryBadge(is_blind: Bool) {
 }
 
 pub view LastTry(entry: Entry) {
-  last = outing.logbook.last_try(entry) else return
+  last = archive.logbook.last_try(entry) else return
   outcome = last.outcome else return
   error = signed_percent(last.reported - outcome.true_flow, outcome.true_flow)
 
