@@ -1,5 +1,6 @@
 // The keyboard's shortcuts for fieldwork.
 import widgets/shortcuts { Command }
+import ./kit
 import ./outing
 import ./rules/meter { Height }
 import ./screen
@@ -24,10 +25,10 @@ pub fn press(event: KeyEvent) {
   if outing.phase != :wading or screen.showing != :river { return }
   shortcut = @listener.press(event, commands) else return
   match shortcut {
-    :step(marks) => outing.step(marks)
-    :sound => outing.sound()
+    :step(marks) => kit.step(marks)
+    :sound => kit.sound()
     // A key that's held down would otherwise spend one count after another.
-    :count => if not event.repeat { outing.start_count() }
-    :hold_at(height) => outing.set_height(height)
+    :count => if not event.repeat { kit.start_count() }
+    :hold_at(height) => kit.set_height(height)
   }
 }

@@ -1,7 +1,7 @@
 // The browser only says that a touch is a scroll or a zoom once it's under way. By then the slider
 // has jumped to the finger, and the picture may have taken it for a drag, so she's sent back.
 import browser
-import ./outing
+import ./kit
 
 var came_from: Int? = none
 var is_stray = false
@@ -13,12 +13,12 @@ pub fn listen() {
 
 fn note_place(event: browser.PointerEvent) {
   @is_stray = not event.is_primary
-  if event.is_primary { @came_from = outing.rod_at }
+  if event.is_primary { @came_from = kit.rod_at }
 }
 
 fn take_back() {
   @is_stray = true
-  if @came_from is some(at) and at != outing.rod_at { outing.go_to(F64(at)) }
+  if @came_from is some(at) and at != kit.rod_at { kit.go_to(F64(at)) }
 }
 
 // The slider follows a finger that's half of a pinch. It also jumps to one that only stops the page

@@ -5,7 +5,7 @@
 // such a pair, but it would hide the keys from `stet check`, which sees that saved data is still
 // read.
 import storage
-import ./outing
+import ./count_show
 import ./records { Records }
 import ./rules/visit { Visit }
 
@@ -16,6 +16,6 @@ live local_visit = storage.slot(visit_key, Visit {})
 live local_records = storage.slot(records_key, Records {})
 
 pub live visit =
-  storage.slot(visit_key, @local_visit.value, area: :unsent, on.outside_change: outing.end_count())
+  storage.slot(visit_key, @local_visit.value, area: :unsent, on.outside_change: count_show.end())
 
 pub live records = storage.slot(records_key, @local_records.value, area: :unsent)

@@ -1,5 +1,7 @@
 // Leaving the present gauging for a new one.
 import ./archive
+import ./count_show
+import ./kit
 import ./outing
 import ./rules/channels { RiverNumber, last_river_number }
 import ./rules/reach { Reach }
@@ -7,8 +9,8 @@ import ./slots
 
 // With no number, it picks a river that would be blind, if there is one.
 pub fn set_out(reach: Reach, number: RiverNumber?) {
-  outing.end_count()
-  outing.set_height(:middle)
+  count_show.end()
+  kit.set_height(:middle)
   (filed, is_on_disk, date) = (archive.filed, archive.is_on_disk, archive.today())
   start = another_number()
   slots.visit.change(it => {

@@ -1,5 +1,6 @@
 // What the trainee is told when she arrives.
 import ../archive
+import ../kit
 import ../outing
 import ../rules/reach { briefing }
 
@@ -27,7 +28,7 @@ pub view Briefing() {
       id="stretch"
       class="primary"
       on.click={
-        outing.stretch_tape()
+        kit.stretch_tape()
         Window.focus("place")
       }
     >

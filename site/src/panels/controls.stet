@@ -2,8 +2,10 @@
 import browser
 import icons { Icon }
 import widgets/dialog
+import ../count_show
 import ../double_press
 import ../figures { meters, minutes }
+import ../kit
 import ../outing
 import ../scrolling
 import ./guidance { Guidance }
@@ -22,7 +24,7 @@ pub view Controls() {
 }
 
 fn finish() {
-  outing.end_count()
+  count_show.end()
   if outing.can_go_on and loose_end() is some(detail) {
     asked_about = outing.gauging
     is_sure = await dialog.confirm(
@@ -84,9 +86,9 @@ view Limits() {
 }
 
 fn delete_station() {
-  // A count that she's still watching is already booked, and would go too.
-  outing.end_count()
-  station = outing.station else return
+  // A count that she's still watching is already saved, and would go too.
+  count_show.end()
+  station = kit.station else return
   seen = outing.saved_visit
   if station.is_metered() {
     is_sure = await dialog.confirm(
@@ -107,42 +109,42 @@ fn delete_station() {
 view Place() {
   <div class="step">
     <header>
-      <h3>"Station" <output id="rod-at">"{meters(outing.rod_at)} m"</output></h3>
-      if outing.station is not none {
+      <h3>"Station" <output id="rod-at">"{meters(kit.rod_at)} m"</output></h3>
+      if kit.station is not none {
         <button class="ghost small" on.click={await delete_station()}>
           <Icon name={icons.trash_2}/>"Delete this station"
         </button>
       }
     </header>
     <div class="slider">
-      <button class="icon small" aria-label="Back 10 cm" on.click={outing.step(-1)}>
+      <button class="icon small" aria-label="Back 10 cm" on.click={kit.step(-1)}>
         <Icon name={icons.chevron_left}/>
       </button>
       <input
         id="place"
         type="range"
         aria-label="Place on the tape"
-        aria-valuetext="{meters(outing.rod_at)} m"
-        min={outing.first_mark}
-        max={outing.last_mark}
+        aria-valuetext="{meters(kit.rod_at)} m"
+        min={kit.first_mark}
+        max={kit.last_mark}
         step="10"
-        value={outing.rod_at}
-        on.input={outing.go_to(F64(value))}
+        value={kit.rod_at}
+        on.input={kit.go_to(F64(value))}
         on.mount={
           double_press.guard_slider(element)
           scrolling.guard_slider(element)
         }
       />
-      <button class="icon small" aria-label="On 10 cm" on.click={outing.step(1)}>
+      <button class="icon small" aria-label="On 10 cm" on.click={kit.step(1)}>
         <Icon name={icons.chevron_right}/>
       </button>
     </div>
     <button
-      class.sounded={outing.station is not none}
-      aria-disabled={outing.gauging.refusal(:sound(outing.rod_at)) is not none}
-      on.click={outing.sound()}
+      class.sounded={kit.station is not none}
+      aria-disabled={outing.gauging.refusal(:sound(kit.rod_at)) is not none}
+      on.click={kit.sound()}
     >
-      if outing.station is some(station) {
+      if kit.station is some(station) {
         "{meters(station.depth)} m deep"
       } else {
         "Sound the depth"

@@ -1,5 +1,6 @@
 // The instructor's word on what to do next.
 import ../figures { meters, span }
+import ../kit
 import ../outing
 import ../rules/advice { station_in_gap, station_to_try }
 import ../rules/gaps { widest }
@@ -14,7 +15,7 @@ pub view Guidance() {
   <p id="guidance" class="aside" role="status">
     if not outing.can_go_on and outing.gauging.counts_left > 0 {
       "The river is getting too high to wade. Finish, and see how you did."
-    } else if outing.count_refusal is some(refusal) {
+    } else if kit.count_refusal is some(refusal) {
       {refusal.message}
     } else if outing.gauging.rise() > 0.0 {
       "The river is rising, and each reading is further from the flow that you came to measure."
@@ -40,7 +41,7 @@ pub view Guidance() {
 
 pub view TryLink(at: Int) {
   fn follow() {
-    outing.go_to(F64(at))
+    kit.go_to(F64(at))
     Window.focus("count")
     Window.scroll_into_view("stage")
   }

@@ -1,6 +1,7 @@
 // The controls for setting the meter and counting its turns.
+import ../count_show
 import ../figures { meters_per_second }
-import ../outing
+import ../kit
 import ../picture/dial { Dial }
 import ../rules/meter { Count, Height }
 
@@ -11,7 +12,7 @@ pub view MeterControls() {
     <span>"Meter height" <small>"of the way down"</small></span>
     <div class="segmented">
       for height in Height.all {
-        <button aria-pressed={height == outing.height} on.click={outing.set_height(height)}>
+        <button aria-pressed={height == kit.height} on.click={kit.set_height(height)}>
           {height.label}
         </button>
       }
@@ -21,7 +22,7 @@ pub view MeterControls() {
     <span>"Count for" <small>"seconds"</small></span>
     <div class="segmented">
       for seconds in count_lengths {
-        <button aria-pressed={seconds == outing.seconds} on.click={outing.set_seconds(seconds)}>
+        <button aria-pressed={seconds == kit.seconds} on.click={kit.set_seconds(seconds)}>
           "{seconds}"
         </button>
       }
@@ -30,28 +31,28 @@ pub view MeterControls() {
   <button
     id="count"
     class="primary"
-    aria-disabled={outing.is_counting or outing.count_refusal is not none}
-    on.click={outing.start_count()}
+    aria-disabled={count_show.is_playing or kit.count_refusal is not none}
+    on.click={kit.start_count()}
   >
-    if outing.station is none {
+    if kit.station is none {
       "Sound, then count"
-    } else if outing.booked_count is none {
+    } else if kit.station?.count(kit.height) is none {
       "Count the turns"
     } else {
       "Replace this count"
     }
   </button>
-  if outing.height != :middle and outing.station?.middle is not none {
+  if kit.height != :middle and kit.station?.middle is not none {
     <p class="reminder flagged">
       "Your count here at 0.6 stays in the average, at double weight, unless you delete the station."
     </p>
   }
   <div class="readout">
-    if outing.meter_count is some(count) {
-      <Readout count={count} progress={outing.count_progress}/>
+    if count_show.count is some(count) {
+      <Readout count={count} progress={count_show.progress}/>
     } else {
       <Dial turns={0.0} progress={0.0} direction={:downstream}/>
-      <p class="muted">{height_advice(outing.height)}</p>
+      <p class="muted">{height_advice(kit.height)}</p>
     }
   </div>
 }

@@ -1,4 +1,6 @@
 // The main picture, layer by layer from the back, and what the pointer does in it.
+import ../count_show
+import ../kit
 import ../outing
 import ../rules/gauging { Gauging }
 import ./currents { Currents }
@@ -33,7 +35,7 @@ pub view Scene() {
     at = frame.tape_at(@river, event.x * frame.width / event.width)
     @held_at = at.clamp(0.0, F64(@river.tape_length))
     @touch = :settled
-    outing.go_to(at)
+    kit.go_to(at)
   }
 
   fn press(event: PointerEvent) {
@@ -55,7 +57,7 @@ pub view Scene() {
   }
 
   fn release() {
-    if @is_arriving and @reel_at >= F64(@river.far_edge) { outing.stretch_tape() }
+    if @is_arriving and @reel_at >= F64(@river.far_edge) { kit.stretch_tape() }
     @held_at = none
     if @touch is :landed(..) { @touch = :lifted }
   }
@@ -99,7 +101,7 @@ view AtWork() {
   live river = outing.river
   live notebook = outing.gauging.notebook
   live rise = outing.gauging.rise()
-  live rod_at = if outing.phase == :arriving { idle_rod_at } else { outing.rod_at }
+  live rod_at = if outing.phase == :arriving { idle_rod_at } else { kit.rod_at }
 
   <defs><MurkGradient/></defs>
   <Murk river={@river} rise={@rise}/>
@@ -114,8 +116,8 @@ view AtWork() {
       river={@river}
       notebook={@notebook}
       at={@rod_at}
-      height={outing.height}
-      is_turning={outing.is_counting}
+      height={kit.height}
+      is_turning={count_show.is_playing}
     />
   }
 }
