@@ -1,7 +1,6 @@
 import icons { Icon }
 import widgets/dialog
 import ./archive
-import ./double_press
 import ./headset
 import ./keys
 import ./outing
@@ -16,24 +15,17 @@ import ./panels/river_chooser { RiverChooser }
 import ./panels/shares { Shares }
 import ./panels/tries { TryBadge }
 import ./picture/scene { Scene }
+import ./pointer
 import ./rules/channels { RiverNumber }
 import ./rules/reach { Reach }
 import ./screen
-import ./scrolling
 import ./travel
 
 // Nothing can be entered, or called blind, until the logbook has been read.
 view Page() {
   if archive.is_loading { return }
 
-  <div
-    class="page"
-    on.keydown={keys.press(event)}
-    on.mount={
-      double_press.listen()
-      scrolling.listen()
-    }
-  >
+  <div class="page" on.keydown={keys.press(event)} on.mount={pointer.listen()}>
     <Masthead/>
     <main>
       if outing.phase == :finished { <Debriefing/> }

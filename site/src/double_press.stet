@@ -1,6 +1,6 @@
-// Drops the second half of a double click or tap, unless what it lands on was there for the first.
-// Stet does that only for controls, and only if the browser counts the two as a double, which it
-// doesn't for slower taps.
+// Tells pointer.stet when a press is the second half of a double click or tap, and lands on
+// something that wasn't there for the first. Stet does that only for controls, and only if the
+// browser counts the two as a double, which it doesn't for slower taps.
 import browser
 import ./outing
 import ./rules/gauging { Phase }
@@ -13,6 +13,8 @@ const finger_reach = 40.0
 
 const controls = "button, input, select, label, a, svg.scene"
 
+pub type Meaning = deliberate | second_half
+
 data Placed { control: Element, x: F64, y: F64 }
 
 // What she could have been aiming at, as a press began. The phase is there because stretching the
@@ -23,32 +25,19 @@ data Press { sight: Sight, x: F64, y: F64 }
 
 var begun: Sight? = none
 var last: Press? = none
-var is_dropping = false
 
-pub fn listen() {
-  window.on_pointerdown(event => begin(event), capture: true)
-  window.on_pointerup(event => end(event), capture: true)
-  window.on_mousedown(event => drop_if_stray(event), capture: true)
-  window.on_click(event => click(event), capture: true)
-}
-
-// A slider moves as soon as it's touched. Listening for that on the window would slow all
-// scrolling.
-pub fn guard_slider(slider: HTMLElement) {
-  slider.on_touchstart(event => drop_if_stray(event), passive: false)
-}
-
-fn begin(event: browser.PointerEvent) {
-  target = event.target_element else return
+pub fn begin(event: browser.PointerEvent, target: Element) -> Meaning {
   control = target.closest(controls) else target
-  @is_dropping = @last is some(first) and first.is_near(event) and not first.sight.had(control)
-  @begun = if @is_dropping { none } else { Sight(control) }
+  if @last is some(first) and first.is_near(event) and not first.sight.had(control) {
+    @begun = none
+    return :second_half
+  }
 
-  // Preventing this one's default would hide the mousedown, which is what moves the focus.
-  if @is_dropping { event.stop_propagation() }
+  @begun = Sight(control)
+  :deliberate
 }
 
-fn end(event: browser.PointerEvent) {
+pub fn end(event: browser.PointerEvent) {
   sight = @begun.take() else return
   remember(Press { sight, x: event.client_x, y: event.client_y })
 }
@@ -61,18 +50,6 @@ action remember(press: Press) {
   // A page that's busy drawing keeps a press waiting, and one long sleep could end ahead of it.
   for _ in 0..5 { await sleep(longest_pause / 5) }
   @last = none
-}
-
-fn click(event: browser.PointerEvent) {
-  // A key's click has no count.
-  if event.detail > 0 { drop_if_stray(event) }
-  @is_dropping = false
-}
-
-fn drop_if_stray(event: Event) {
-  if not @is_dropping { return }
-  event.prevent_default()
-  event.stop_propagation()
 }
 
 fn Press.is_near(self, event: browser.PointerEvent) -> Bool {

@@ -3,11 +3,10 @@ import browser
 import icons { Icon }
 import widgets/dialog
 import ../count_show
-import ../double_press
 import ../figures { meters, minutes }
 import ../kit
 import ../outing
-import ../scrolling
+import ../pointer
 import ./guidance { Guidance }
 import ./meter_controls { MeterControls }
 
@@ -130,10 +129,7 @@ view Place() {
         step="10"
         value={kit.rod_at}
         on.input={kit.go_to(F64(value))}
-        on.mount={
-          double_press.guard_slider(element)
-          scrolling.guard_slider(element)
-        }
+        on.mount={pointer.guard_slider(element)}
       />
       <button class="icon small" aria-label="On 10 cm" on.click={kit.step(1)}>
         <Icon name={icons.chevron_right}/>

@@ -1,7 +1,8 @@
-// The main picture, layer by layer from the back, and what the pointer does in it.
+// The main picture, layer by layer from the back.
 import ../count_show
 import ../kit
 import ../outing
+import ../pointer
 import ../rules/gauging { Gauging }
 import ./currents { Currents }
 import ./cutaway { Earth, Murk, MurkGradient }
@@ -16,62 +17,12 @@ import ./weather { Weather }
 const idle_rod_at = 55
 const idle_reel_at = 100.0
 
-// A finger has to go this many pixels sideways to be dragging.
-const least_drag = 8.0
-
-// A finger or a pen may be there to scroll, so it holds nothing until it has tapped or dragged.
-type Touch = settled | landed(id: Int, x: F64, y: F64) | lifted
-
 pub view Scene() {
-  // The place on the tape that the pointer is over, for as long as it's held down.
-  var held_at: F64? = none
-  var touch = Touch.settled
-
-  live river = outing.river
-  live is_arriving = outing.phase == :arriving
-  live reel_at = if @is_arriving { @held_at else idle_reel_at } else { F64(@river.tape_length) }
-
-  fn hold(event: PointerEvent) {
-    at = frame.tape_at(@river, event.x * frame.width / event.width)
-    @held_at = at.clamp(0.0, F64(@river.tape_length))
-    @touch = :settled
-    kit.go_to(at)
-  }
-
-  fn press(event: PointerEvent) {
-    if event.touch or event.pen {
-      @touch = :landed(event.id, event.client_x, event.client_y)
-    } else {
-      hold(event)
-    }
-  }
-
-  fn follow(event: PointerEvent) {
-    is_dragging = match @touch {
-      :landed(id, x, y) =>
-        event.id == id and (event.client_x - x).abs() >= max((event.client_y - y).abs(), least_drag)
-      else => @held_at is not none
-    }
-
-    if is_dragging { hold(event) }
-  }
-
-  fn release() {
-    if @is_arriving and @reel_at >= F64(@river.far_edge) { kit.stretch_tape() }
-    @held_at = none
-    if @touch is :landed(..) { @touch = :lifted }
-  }
-
-  // A tap ends with a mouse's events. A finger that only stops the page from gliding sends none.
-  fn tap(event: PointerEvent) {
-    if @touch != :lifted { return }
-    hold(event)
-    release()
-  }
-
-  fn cancel() {
-    @held_at = none
-    @touch = :settled
+  live hand = pointer.in_picture()
+  live reel_at = if outing.phase == :arriving {
+    @hand.held_at else idle_reel_at
+  } else {
+    F64(outing.river.tape_length)
   }
 
   <svg
@@ -79,11 +30,11 @@ pub view Scene() {
     viewBox="0 0 {frame.width} {frame.height}"
     role="img"
     aria-label="The river"
-    on.pointerdown={if event.button == 0 { press(event) }}
-    on.pointermove={follow(event)}
-    on.pointerup={release()}
-    on.mouseup={tap(event)}
-    on.pointercancel={cancel()}
+    on.pointerdown={@hand.press(event)}
+    on.pointermove={@hand.follow(event)}
+    on.pointerup={@hand.release()}
+    on.mouseup={@hand.tap(event)}
+    on.pointercancel={@hand.cancel()}
   >
     <Backdrop gauging={outing.gauging} rise={outing.gauging.rise()} reel_at={@reel_at}/>
     <AtWork/>
