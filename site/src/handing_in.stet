@@ -1,6 +1,6 @@
 // The logbook as the file that she hands in.
 import csv
-import ./figures { cubic_meters, percent, signed_percent }
+import ./figures { cubic_meters, printed_outcome }
 import ./rules/logbook { Logbook }
 import ./rules/reach { Reach }
 import ./rules/sign_off { sign_off }
@@ -30,12 +30,12 @@ pub fn logbook_csv(logbook: Logbook) -> Text {
       bare(cubic_meters(entry.reported)),
     ]
 
-    if entry.outcome is some(outcome) {
+    if printed_outcome(entry) is some(outcome) {
       cells.extend([
-        bare(cubic_meters(outcome.true_flow)),
-        bare(signed_percent(entry.reported - outcome.true_flow, outcome.true_flow)),
-        bare(percent(outcome.scatter)),
-        outcome.cause.label,
+        bare(outcome.true_flow),
+        bare(outcome.error),
+        bare(outcome.scatter),
+        outcome.cause,
         "{outcome.stars}",
         if signing_entries.has(entry.number) { "signed off" } else { "finished" },
       ])

@@ -5,7 +5,7 @@ import icons { Icon }
 import locale
 import extra/data_table { Query, column }
 import ../archive
-import ../figures { cubic_meters, minutes, percent, signed_percent }
+import ../figures { cubic_meters, minutes, printed_outcome }
 import ../handing_in { logbook_csv }
 import ../rules/entry { Entry }
 import ../rules/logbook { Logbook }
@@ -43,14 +43,14 @@ fn row_for(entry: Entry, logbook: Logbook) -> Row {
     reported: cubic_meters(entry.reported),
   }
 
-  outcome = entry.outcome else return row
+  outcome = printed_outcome(entry) else return row
   Row {
     ..row,
-    true_flow: cubic_meters(outcome.true_flow),
-    error: signed_percent(entry.reported - outcome.true_flow, outcome.true_flow),
-    scatter: percent(outcome.scatter),
-    cause: outcome.cause.label,
-    stars: Int(outcome.stars),
+    true_flow: outcome.true_flow,
+    error: outcome.error,
+    scatter: outcome.scatter,
+    cause: outcome.cause,
+    stars: outcome.stars,
   }
 }
 

@@ -1,6 +1,6 @@
 // Whether a gauging is blind or a repeat, and how a repeat went the last time.
 import ../archive
-import ../figures { percent, signed_percent, stars }
+import ../figures { printed_outcome, stars }
 import ../rules/entry { Entry }
 
 pub view TryBadge(is_blind: Bool) {
@@ -11,11 +11,10 @@ pub view TryBadge(is_blind: Bool) {
 
 pub view LastTry(entry: Entry) {
   last = archive.logbook.last_try(entry) else return
-  outcome = last.outcome else return
-  error = signed_percent(last.reported - outcome.true_flow, outcome.true_flow)
+  outcome = printed_outcome(last) else return
 
   <p id="last-try" class="aside">
     <b>"Last time here"</b>
-    ", in entry {last.number}: error {error}, scatter {percent(outcome.scatter)}, {stars(outcome.stars)}."
+    ", in entry {last.number}: error {outcome.error}, scatter {outcome.scatter}, {stars(outcome.stars)}."
   </p>
 }
