@@ -11,10 +11,11 @@ import ./slots
 live stored = storage.records<Entry>("stream-gauging.logbook")
 live latest = slots.visit.value.latest
 
+// A record that can't be read still has its number, as its key.
 live last_unreadable = @stored.unreadable.filter_map(key => key.to_int()).max() else 0
 
 // A visit's rules take `filed`, and add its own entries. Everything else reads `logbook`.
-pub live filed = Logbook(last_unreadable: @last_unreadable)
+pub live filed = Logbook(last_number: @last_unreadable)
   .including(@stored.all.values().sorted_by(entry => entry.number))
 
 pub live logbook = @filed.including(@latest)

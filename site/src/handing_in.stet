@@ -1,6 +1,7 @@
 // The logbook as the file that she hands in.
 import csv
 import ./figures { cubic_meters, printed_outcome }
+import ./rules/entry { Entry }
 import ./rules/logbook { Logbook }
 import ./rules/reach { Reach }
 import ./rules/sign_off { sign_off }
@@ -10,48 +11,52 @@ const header: List<Text> = [
   "scatter", "cause", "stars", "result",
 ]
 
+data Row { number: Int, cells: List<Text> }
+
 pub fn logbook_csv(logbook: Logbook) -> Text {
   signing_entries = Reach.all.filter_map(reach => sign_off(logbook, reach)?.third.number)
-  var out = csv.Writer.for_programs(',', line_ending: :lf)
-  out.write_row(header)
-  var next = 1
-  for entry in logbook.entries {
-    for number in next..entry.number { out.write_row(unreadable_row(number)) }
-    next = entry.number + 1
-
-    var cells: List<Text> = [
-      "{entry.number}",
-      "{entry.date}",
-      entry.reach.title,
-      "{entry.river_number}",
-      if logbook.is_blind(entry) { "blind" } else { "repeat" },
-      "{entry.counts}",
-      "{entry.seconds}",
-      bare(cubic_meters(entry.reported)),
-    ]
-
-    if printed_outcome(entry) is some(outcome) {
-      cells.extend([
-        bare(outcome.true_flow),
-        bare(outcome.error),
-        bare(outcome.scatter),
-        outcome.cause,
-        "{outcome.stars}",
-        if signing_entries.has(entry.number) { "signed off" } else { "finished" },
-      ])
-    } else {
-      cells.extend(["", "", "", "", "", "abandoned"])
-    }
-
-    out.write_row(cells)
+  var rows = logbook.entries.map(entry => row_for(entry, logbook, signing_entries))
+  for lost in logbook.unreadable() {
+    for number in lost.from..lost.to { rows.push(unreadable_row(number)) }
   }
 
-  for number in next..=logbook.last_number() { out.write_row(unreadable_row(number)) }
+  rows.sort_by(row => row.number)
+  var out = csv.Writer.for_programs(',', line_ending: :lf)
+  out.write_row(header)
+  for row in rows { out.write_row(row.cells) }
   out.take_text()
 }
 
-fn unreadable_row(number: Int) -> List<Text> {
-  ["{number}"] + List.filled(header.size - 2, "") + ["unreadable"]
+fn row_for(entry: Entry, logbook: Logbook, signing_entries: [Int]) -> Row {
+  var cells: List<Text> = [
+    "{entry.number}",
+    "{entry.date}",
+    entry.reach.title,
+    "{entry.river_number}",
+    if logbook.is_blind(entry) { "blind" } else { "repeat" },
+    "{entry.counts}",
+    "{entry.seconds}",
+    bare(cubic_meters(entry.reported)),
+  ]
+
+  if printed_outcome(entry) is some(outcome) {
+    cells.extend([
+      bare(outcome.true_flow),
+      bare(outcome.error),
+      bare(outcome.scatter),
+      outcome.cause,
+      "{outcome.stars}",
+      if signing_entries.has(entry.number) { "signed off" } else { "finished" },
+    ])
+  } else {
+    cells.extend(["", "", "", "", "", "abandoned"])
+  }
+
+  Row { number: entry.number, cells }
+}
+
+fn unreadable_row(number: Int) -> Row {
+  Row { number, cells: ["{number}"] + List.filled(header.size - 2, "") + ["unreadable"] }
 }
 
 // A figure as the page prints it, in the form that a spreadsheet reads as a number.

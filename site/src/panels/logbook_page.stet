@@ -76,7 +76,7 @@ pub view LogbookPage(from_entry: Int?) {
 }
 
 view Missing() {
-  live missing = archive.logbook.last_number() - archive.logbook.entries.size
+  live missing = archive.logbook.unreadable().sum(lost => lost.to - lost.from)
 
   if @missing > 0 {
     <p class="alert warning">

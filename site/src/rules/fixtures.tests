@@ -68,7 +68,7 @@ pub type Try = (Reach, RiverNumber, StarCount?)
 
 // The logbook as it's read once the entries with these numbers are damaged.
 pub fn damaged(logbook: Logbook, numbers: [Int]) -> Logbook {
-  Logbook(last_unreadable: numbers.max() else 0)
+  Logbook(last_number: numbers.max() else 0)
     .including(logbook.entries.filter(entry => not numbers.has(entry.number)))
 }
 

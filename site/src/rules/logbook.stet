@@ -3,20 +3,31 @@ import ./channels { RiverNumber, last_river_number }
 import ./entry { Entry }
 import ./reach { Reach }
 
-// The oldest entry comes first, and no number is there twice. An entry that can't be read leaves a
-// gap in the numbers, unless it's the newest, so `last_unreadable` has the highest such number.
-pub type Logbook { pub readonly entries: List<Entry>, pub readonly last_unreadable: Int }
+// The oldest entry comes first, and no number is there twice. Every number up to `last_number` has
+// been given out, so one that has no entry here is that of an entry that can't be read.
+pub type Logbook { pub readonly entries: List<Entry>, pub readonly last_number: Int }
   claim every later in 0..@entries.size {
     every earlier in 0..later { @entries[earlier].number < @entries[later].number }
   }
 
-pub fn Logbook.new(last_unreadable: Int = 0) -> Logbook { Logbook { entries: [], last_unreadable } }
+  claim every entry in @entries { entry.number <= @last_number }
+
+// Entries in a row that can't be read, by their numbers. `to` is the first number after them.
+pub data Unreadable { from: Int, to: Int }
+
+// It starts with no entry that can be read.
+pub fn Logbook.new(last_number: Int = 0) -> Logbook {
+  claim result.entries.is_empty() and result.last_number == last_number
+
+  Logbook { entries: [], last_number }
+}
 
 // The same entry may be offered more than once, since it's saved in two places for a while.
 pub fn Logbook.including(self, offered: [Entry]) -> Logbook {
   claim every entry: Entry { result.entries.has(entry) == @would_include(offered, entry) }
   claim every entry in offered { result.has_number(entry.number) }
-  claim result.last_unreadable == @last_unreadable
+  claim result.last_number >= @last_number
+  claim result.last_number == @last_number or result.has_number(result.last_number)
 
   var logbook = self
   for entry in offered { logbook.add(entry) }
@@ -38,29 +49,42 @@ fn Logbook.add(edit self, entry: Entry) {
   claim if old @has_number(entry.number) { self == old self } else { @entries.has(entry) }
   claim every other in old @entries { @entries.has(other) }
   claim every other in @entries { other == entry or old @entries.has(other) }
-  claim @last_unreadable == old @last_unreadable
+  claim @last_number == max(old @last_number, entry.number)
 
   last_place = @entries.find_last_where(other => other.number <= entry.number) else -1
   if last_place >= 0 and @entries[last_place].number == entry.number { return }
   @entries.insert(last_place + 1, entry)
+  @last_number = max(@last_number, entry.number)
 }
 
-pub fn Logbook.last_number(self) -> Int {
-  claim every entry in @entries { entry.number <= result }
-  claim @last_unreadable <= result
-  claim result == @last_unreadable or @has_number(result)
+pub fn Logbook.unreadable(self) -> List<Unreadable> {
+  claim every lost in result {
+    lost.from < lost.to <= @last_number + 1
+      and every entry in @entries { entry.number < lost.from or lost.to <= entry.number }
+  }
 
-  max(@entries.last()?.number else @last_unreadable, @last_unreadable)
+  // None is left out. The numbers start at 1, unless a record was edited to come before that.
+  claim every number: Int {
+    if (1 <= number or any entry in @entries { entry.number < number }) and number <= @last_number {
+      @has_number(number) or any lost in result { lost.from <= number < lost.to }
+    }
+  }
+
+  var found = List<Unreadable>(), from = 1
+  for entry in @entries {
+    if from < entry.number { found.push(Unreadable { from, to: entry.number }) }
+    from = entry.number + 1
+  }
+
+  if from <= @last_number { found.push(Unreadable { from, to: @last_number + 1 }) }
+  found
 }
 
 pub fn Logbook.is_readable_between(self, first: Int, last: Int) -> Bool {
+  proved require @has_number(first) and @has_number(last)
   claim result == every number in first..last { @has_number(number) }
 
-  for number in first..last {
-    if not @entries.any(entry => entry.number == number) { return false }
-  }
-
-  true
+  not @unreadable().any(lost => first < lost.from < last)
 }
 
 pub fn Logbook.would_be_blind(self, reach: Reach, river_number: RiverNumber) -> Bool {

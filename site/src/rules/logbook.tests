@@ -10,6 +10,13 @@ test "an entry that's already there isn't replaced" {
   expect logbook.including(logbook_of([(:run, 1, 3)]).entries) == logbook
 }
 
+test "entries that can't be read are found alike at the start, in the middle and at the end" {
+  whole = logbook_of(List.filled(8, (Reach.run, 1, none)))
+  logbook = fixtures.damaged(whole, [1, 2, 4, 7, 8])
+  expect logbook.unreadable().map(lost => (lost.from, lost.to)) == [(1, 3), (4, 5), (7, 9)]
+  expect logbook.last_number == 8 and whole.unreadable().is_empty()
+}
+
 test "only a river's first entry is blind, even if that one was abandoned" {
   logbook = logbook_of([(:run, 4, none), (:bend, 4, 2), (:run, 4, 3), (:run, 5, 1), (:bend, 4, 0)])
   expect logbook.entries.map(entry => logbook.is_blind(entry)) == [true, true, false, true, false]

@@ -61,7 +61,7 @@ spec fn earns(logbook: Logbook, reach: Reach, run: SignOff) -> Bool {
     and counts_toward(logbook, reach, run.third)
     and run.first.number < run.second.number < run.third.number
     and run.first.stars() + run.second.stars() + run.third.stars() >= 8
-    and logbook.is_readable_between(run.first.number, run.third.number)
+    and (every number in run.first.number..run.third.number { logbook.has_number(number) })
     and every other in logbook.entries {
       if counts_toward(logbook, reach, other)
           and run.first.number < other.number < run.third.number {

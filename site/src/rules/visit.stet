@@ -116,7 +116,7 @@ fn Visit.enter(edit self, filed: Logbook, today: Date) {
   claim @reach == old @reach and @number == old @number and @moves == old @moves
   claim @is_entered_once(old @latest, @latest, filed, today)
 
-  next = filed.including(@latest).last_number() + 1
+  next = filed.including(@latest).last_number + 1
   @latest.push(Entry(next, today, @reach, @number, @moves))
 }
 
@@ -148,8 +148,8 @@ spec fn Visit.is_entered_once(
     and (every entry: Entry {
       if filed.would_include(before, entry) { entry.number < made.number }
     })
-    and filed.last_unreadable < made.number
-    and (made.number == filed.last_unreadable + 1 or any entry: Entry {
+    and filed.last_number < made.number
+    and (made.number == filed.last_number + 1 or any entry: Entry {
       filed.would_include(before, entry) and entry.number == made.number - 1
     })
 }
