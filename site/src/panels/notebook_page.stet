@@ -12,7 +12,7 @@ import ./guidance { TryLink }
 
 data Row {
   station: Text,
-  counts: Text,
+  counts: List<Text>,
   span: Text,
   width: Text,
   depth: Text,
@@ -31,7 +31,7 @@ fn row_for(line: Line, gauging: Gauging, has_links: Bool) -> Row {
   station = gauging.notebook.station(vertical.at)
   Row {
     station: meters(vertical.at),
-    counts: if station is some(metered) { counts_at(metered) } else { "water's edge" },
+    counts: if station is some(metered) { counts_at(metered) } else { ["water's edge"] },
     span: span(strip.from, strip.to),
     width: meters(strip.width()),
     depth: meters(vertical.depth),
@@ -44,13 +44,11 @@ fn row_for(line: Line, gauging: Gauging, has_links: Bool) -> Row {
   }
 }
 
-fn counts_at(station: Station) -> Text {
-  entries = Height.all.filter_map(height => {
+fn counts_at(station: Station) -> List<Text> {
+  Height.all.filter_map(height => {
     count = try station.count(height)
     "{count.turns} in {count.seconds} s at {height.label}"
   })
-
-  entries.join(", ")
 }
 
 // The lines stay in the tape's order, so that each strip is seen to begin where the last one ends.
@@ -105,8 +103,8 @@ pub view NotebookPage(gauging: Gauging, has_links: Bool) {
 }
 
 // The line may break between a station's counts, but not within one.
-view Turns(counts: Str) {
-  for i, count in counts.split_text(", ").list() key i {
+view Turns(counts: [Text]) {
+  for i, count in counts key i {
     if i > 0 { ", " }
     <span class="count">{count}</span>
   }
