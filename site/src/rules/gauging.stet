@@ -1,4 +1,4 @@
-// One visit to a river: what the trainee may do, and what each thing costs her in time and counts.
+// One gauging: what the trainee may do, and what each thing costs her in time and counts.
 import ./meter { Count, CountSeconds, Height, shortest_count }
 import ./notebook { Notebook }
 import ./reach { Reach }
@@ -84,20 +84,24 @@ pub fn Gauging.rise(self) -> F64 { @reach.rise(@clock) }
 // that she has seen something of the river, even if she has deleted it all since.
 pub fn Gauging.is_under_way(self) -> Bool { @phase == :wading and @clock > 0 }
 
-// Whether she could still take even the shortest count.
+// Whether she has a count left, and time for the shortest one. The quickest place for it is where
+// she last worked, or else a station that's deep enough. Where she last worked is taken to be deep
+// enough.
 pub fn Gauging.can_go_on(self) -> Bool {
-  // If she has deleted the station where she last worked, she has to sound it again or wade to
-  // another.
-  if @is_under_way() and @notebook.station(@standing_at) is none {
-    return @can_count_at(@standing_at) or @notebook.stations.any(other => @can_count_at(other.at))
+  // She's never told to get out while a count would still be offered.
+  claim every at: Int {
+    if @could_count(at, :middle, 10) { result }
   }
 
-  quickest = @duration(:count(@standing_at, :middle, shortest_count))
-  @phase == :wading and @counts_left > 0 and @clock + quickest <= @reach.closing_seconds()
+  deep_enough = @notebook.stations.filter(station => station.depth >= Height.middle.least_depth)
+  marks = [@standing_at] + deep_enough.map(station => station.at)
+  @phase == :wading and @counts_left > 0 and marks.any(at => @has_time_to_count(at, shortest_count))
 }
 
-fn Gauging.can_count_at(self, at: Int) -> Bool {
-  @count_refusal(at, :middle, shortest_count) is none
+// This allows for sounding the mark first, if it has no station.
+fn Gauging.has_time_to_count(self, at: Int, seconds: CountSeconds) -> Bool {
+  sounding = if @notebook.station(at) is none { sounding_seconds } else { 0 }
+  @clock + sounding + @duration(:count(at, :middle, seconds)) <= @reach.closing_seconds()
 }
 
 // How many seconds a move takes, including the wade from the last place that she worked.
@@ -179,9 +183,7 @@ pub fn Gauging.count_refusal(self, at: Int, height: Height, seconds: CountSecond
   count = Move.count(at, height, seconds)
   if @refusal(count) != :not_sounded { return @refusal(count) }
   if @refusal(:sound(at)) is some(refusal) { return refusal }
-
-  ends = @clock + sounding_seconds + @duration(count)
-  if ends > @reach.closing_seconds() { :too_late } else { none }
+  if @has_time_to_count(at, seconds) { none } else { :too_late }
 }
 
 pub fn Gauging.play(edit self, move: Move) {

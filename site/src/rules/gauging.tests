@@ -155,3 +155,11 @@ test "with her last station deleted, going on takes time to sound it again or to
     replay(:storm, canal, moves + [Move.sound(other), :count(500, :middle, seconds), :delete(500)])
   expect late.clock == 1465 and late.can_go_on() == can_go_on
 }
+
+test "a station that's too shallow is no reason to go on, however near it is" {
+  // She sounds it before the rise, and ends 10 cm from it, with 39 s left and no station there.
+  (near, is_deep_enough) = each((110, false), (130, true))
+  moves = crossing([near], [], 60) + fixtures.work_at(List.filled(18, 500), [:middle], 60)
+  late = replay(:storm, canal, moves + [Move.count(500, :middle, 11), :sound(120), :delete(120)])
+  expect late.clock == 1461 and late.can_go_on() == is_deep_enough
+}
