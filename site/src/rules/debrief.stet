@@ -49,7 +49,7 @@ pub data Debrief {
   truth: Water,
   reported: Int,
   flagged: Int,
-  wide_gaps: Int,
+  wide_gap_count: Int,
   permitted_scatter_percent: Int,
 }
 
@@ -71,7 +71,7 @@ pub fn Debrief.new(gauging: Gauging) -> Debrief {
 
   // It judges the notebook's own total, flags and gaps, against the whole river.
   claim result.reported == gauging.tally().total and result.flagged == gauging.tally().flagged()
-  claim result.wide_gaps == gauging.notebook.wide_gaps().size
+  claim result.wide_gap_count == gauging.notebook.wide_gaps().size
   claim result.truth.flow
     == flow_between(Truth(gauging.river), gauging.river.near_edge, gauging.river.far_edge)
 
@@ -88,7 +88,7 @@ pub fn Debrief.new(gauging: Gauging) -> Debrief {
     truth: truth.between(near_edge, far_edge),
     reported: tally.total,
     flagged: tally.flagged(),
-    wide_gaps: gauging.notebook.wide_gaps().size,
+    wide_gap_count: gauging.notebook.wide_gaps().size,
     permitted_scatter_percent: scatter_percent(gauging.reach),
   }
 }
@@ -195,7 +195,9 @@ spec fn Debrief.has_little_scatter(self) -> Bool {
     < (100 * @permitted_scatter_percent + 5) * @truth.flow
 }
 
-spec fn Debrief.is_covered(self) -> Bool { @flagged == 0 and @wide_gaps == 0 and @reported != 0 }
+spec fn Debrief.is_covered(self) -> Bool {
+  @flagged == 0 and @wide_gap_count == 0 and @reported != 0
+}
 
 pub fn Debrief.meets(self, goal: Goal) -> Bool {
   claim result == match goal {
@@ -206,7 +208,7 @@ pub fn Debrief.meets(self, goal: Goal) -> Bool {
 
   match goal {
     :close => @is_within(@miss(), 5)
-    :covered => @flagged == 0 and @wide_gaps == 0 and @reported != 0
+    :covered => @flagged == 0 and @wide_gap_count == 0 and @reported != 0
     :careful => @meets(:close) and @meets(:covered) and @are_causes_small() and not @is_scattered()
   }
 }

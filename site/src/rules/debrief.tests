@@ -77,7 +77,7 @@ test "a miss that prints as 5.0% is within 5%" {
     truth: Water { flow: 10_000 },
     reported: 9496,
     flagged: 0,
-    wide_gaps: 0,
+    wide_gap_count: 0,
     permitted_scatter_percent: 5,
   }
 
@@ -103,7 +103,7 @@ fn missed_by(error: Int, cause: Cause) -> Debrief {
     truth: account.truth,
     reported: account.booked,
     flagged: 0,
-    wide_gaps: 0,
+    wide_gap_count: 0,
     permitted_scatter_percent: 5,
   }
 }
@@ -117,7 +117,7 @@ test "any cause may print as 2.0% either way, and 2.1% costs the third star" {
 
 test "one flag or one wide gap costs two stars, however good the total" {
   expect Debrief { ..missed_by(0, :spacing), flagged: 1 }.stars() == 1
-  expect Debrief { ..missed_by(0, :spacing), wide_gaps: 1 }.stars() == 1
+  expect Debrief { ..missed_by(0, :spacing), wide_gap_count: 1 }.stars() == 1
 }
 
 test "a scatter may print as its limit, and a tenth more costs the third star" {
